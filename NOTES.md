@@ -1,0 +1,15 @@
+# Notes
+
+## Open questions about the spec
+- **What is the "difference" between two rows?** The spec doesn't say. It's the Euclidean distance between their values as given, both for clustering and for the scores. Someone who wants to compare shapes and not levels has to scale her rows first.
+- **How does the old module cluster?** The spec doesn't say. It uses average linkage, and puts the branch with the lower average on top.
+- **What about missing values?** They're refused, since any way of filling them in would belong in her methods section.
+
+## Rules that must always hold
+1. Every row of my table appears exactly once, with its label and values unchanged.
+2. Each cluster of the old tree still has the same rows, and they're side by side.
+3. Each cluster joins at the same height as before.
+4. The sum of the differences between neighboring rows is never greater than in the old order.
+5. No other way of flipping the branches has a smaller sum, apart from rounding.
+6. The tree's coordinates and the scores describe the table that they came with.
+7. None of my files is ever overwritten.
