@@ -1,0 +1,3 @@
+# heatorder
+
+Orders a heat map's rows so that similar ones are side by side. So far it only reads the table.

@@ -1,0 +1,92 @@
+// The biologist's table: a header, and then rows that each have a label and some measurements.
+import csv
+
+const byte_order_mark = "\u{feff}"
+
+// Far beyond any real measurement, and small enough that no sum of squares can overflow.
+const max_magnitude = 1e100
+
+pub type Sheet {
+  separator: csv.Separator,
+  has_byte_order_mark: Bool,  // Without its mark, Excel would garble a label such as TNF-α.
+  header: List<Text>,
+  rows: List<List<Text>>,  // Cells are written back from this text, so 1.50 stays 1.50.
+  pub readonly values: List<List<F64>>,
+}
+
+pub type Problem =
+  | malformed(csv.ParseError)
+  | no_rows
+  | no_measurements
+  | wrong_width(line: Size, found: Size, expected: Size)
+  | not_a_number(Cell)
+  | too_large(Cell)
+
+pub data Cell { line: Size, column: Size, text: Text }
+
+Problem is Shown {
+  fn text(self) -> Text {
+    match self {
+      :malformed(error) => "line {error.line}: {error.kind.message()}"
+      :no_rows => "expected a header and at least one row"
+      :no_measurements => "expected a column of labels and at least one of measurements"
+      :wrong_width(line, found, expected) =>
+        "line {line}: the row has {found.with_noun("cell", "cells")}, but the header has {expected}"
+      :not_a_number(cell) => "{cell.place()}: expected a number, but found \"{cell.text}\""
+      :too_large(cell) => "{cell.place()}: {cell.text} isn't between -1e100 and 1e100"
+    }
+  }
+}
+
+fn Cell.place(self) -> Text { "line {@line}, column {@column}" }
+
+pub fn Sheet.parse(text: Str) -> Sheet {
+  separator = csv.guess_separator(text)
+  var reader = csv.reader(text, separator)
+  if not next_row(edit reader) { fail Problem.no_rows }
+  header = reader.row
+  if header.size < 2 { fail Problem.no_measurements }
+
+  var rows = List<List<Text>>(), values = List<List<F64>>()
+  while next_row(edit reader) {
+    if reader.row.size != header.size {
+      fail Problem.wrong_width(reader.line, reader.row.size, header.size)
+    }
+
+    values.push(measurements(reader.row, reader.line))
+    rows.push(reader.row)
+  }
+
+  if rows.is_empty() { fail Problem.no_rows }
+  Sheet { separator, has_byte_order_mark: text.starts_with(byte_order_mark), header, rows, values }
+}
+
+fn next_row(edit reader: csv.Reader) -> Bool {
+  reader.next() catch error { fail Problem.malformed(error) }
+}
+
+// Reads every cell but the first, which is the label.
+fn measurements(cells: [Text], line: Size) -> List<F64> {
+  var values = List<F64>()
+  for at in 1..cells.size {
+    text = cells[at]
+    value =
+      text.trim().to_float() else fail Problem.not_a_number(Cell { line, column: at + 1, text })
+    if value.abs() > max_magnitude { fail Problem.too_large(Cell { line, column: at + 1, text }) }
+    values.push(value)
+  }
+
+  values
+}
+
+// Writes the header, and then the rows that `order` lists.
+pub fn Sheet.text_in_order(self, order: [Size]) -> Text {
+  var text = ""
+  if @has_byte_order_mark { text.add(byte_order_mark) }
+  csv.add_exact_row(edit text, @header, @separator, line_ending: :lf)
+  for row in order {
+    csv.add_exact_row(edit text, @rows[row], @separator, line_ending: :lf)
+  }
+
+  text
+}

@@ -1,0 +1,53 @@
+import tasks
+
+fn swapped(text: Str) -> Text { Sheet.parse(text).text_in_order([1, 0]) }
+
+fn complaint(text: Str) -> Text {
+  _ = Sheet.parse(text) catch problem { return problem.text() }
+  "accepted"
+}
+
+test "the measurements are read as numbers" {
+  expect Sheet.parse("gene,a,b\nx,1.50, -2e3\n7,+0,1e100\n").values
+    == [[1.5, -2000.0], [0.0, 1e100]]
+}
+
+test swapped {
+  "gene,a\n007,1.50\nx, 1E3\n"           => "gene,a\nx, 1E3\n007,1.50\n"
+  "gene\ta\nkinase, putative\t1\nx\t2"   => "gene\ta\nx\t2\nkinase, putative\t1\n"
+  "gene;a\r\nx;1\r\n\r\ny;2\r\n"         => "gene;a\ny;2\nx;1\n"
+  "g,a\n\"a,\"\"b\"\"\nc\",1\n\"d\",2\n" => "g,a\nd,2\n\"a,\"\"b\"\"\nc\",1\n"
+  "\u{feff}gene,a\nTNF-α,1\n=x,2\n"      => "\u{feff}gene,a\n=x,2\nTNF-α,1\n"
+  ",a,a\nx,1,2\nx,3,4\n"                 => ",a,a\nx,3,4\nx,1,2\n"
+}
+
+test complaint {
+  ""                   => "expected a header and at least one row"
+  "gene,a\n"           => "expected a header and at least one row"
+  "gene\nx\n"          => "expected a column of labels and at least one of measurements"
+  "gene,a\nx,1\ny\n"   => "line 3: the row has 1 cell, but the header has 2"
+  "gene,a\nx,1,2\n"    => "line 2: the row has 3 cells, but the header has 2"
+  "gene,a,b\nx,1,NA\n" => "line 2, column 3: expected a number, but found \"NA\""
+  "gene,a\nx,nan\n"    => "line 2, column 2: expected a number, but found \"nan\""
+  "gene,a\n\nx,\n"     => "line 3, column 2: expected a number, but found \"\""
+  "gene;a\nx;1,5\n"    => "line 2, column 2: expected a number, but found \"1,5\""
+  "gene,a\nx,-2e100\n" => "line 2, column 2: -2e100 isn't between -1e100 and 1e100"
+  "gene,a\n\"x,1\n"    => "line 2: a quote isn't closed"
+}
+
+test "any label survives being written and read" (first: Text, second: Text) {
+  var text = "gene,a\n"
+  csv.add_exact_row(edit text, [first, "1"], ',')
+  csv.add_exact_row(edit text, [second, "2"], ',')
+  expect csv.rows(swapped(text), ',') == [["gene", "a"], [second, "2"], [first, "1"]]
+}
+
+test "damaged input doesn't hang or panic" (position: u16, new_byte: u8?) {
+  var input = copy "gene,a,b\r\n\"x,\"\"y\",1.5,-2e3\nz,0,7\n".bytes
+  index = Int(position) % input.size
+  if new_byte is some(byte) { input[index] = byte } else { input.truncate(index) }
+  _ = tasks.isolated(
+    limits: tasks.Limits { cpu: :total(1s), memory: 1 << 28 },
+    () => complaint(input.utf8_lossy()).size,
+  )
+}
