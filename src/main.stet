@@ -1,9 +1,10 @@
 // heatorder TABLE
 //
-// Reads a heat map's table, and prints it.
+// Reads a heat map's table, and prints it in the old module's order.
 import cli
 import io
 import system
+import ./old_module
 import ./sheet { Sheet }
 
 // Orders a heat map's rows so that similar ones are side by side.
@@ -22,8 +23,8 @@ fn read_sheet(file: cli.File) -> Sheet {
 
 fn run(options: Options) {
   input = read_sheet(options.input)
-  order: List<Size> = List.filled_by(input.values.size, row => row)
-  io.write_stdout(input.text_in_order(order)) catch e { fail Failure { message: "{e}" } }
+  old_tree = old_module.tree_of(input.values) catch e { fail Failure { message: "{e}" } }
+  io.write_stdout(input.text_in_order(old_tree.order())) catch e { fail Failure { message: "{e}" } }
 }
 
 fn main() -> u8 {

@@ -1,7 +1,7 @@
 // These tests run the real main on a simulated machine.
 import server/scenarios { CommandResult, run_command }
 
-const genes = "gene,level\na,0\nb,1\n"
+const genes = "gene,level\na,7\nb,1\nc,0\nd,10\n"
 
 fn with_table(text: Str, scene: fn()) {
   scenarios.run(main, autostart: false, files: [("genes.csv", text.bytes)], scene)
@@ -11,9 +11,9 @@ fn refusal(message: Str) -> CommandResult {
   CommandResult { exit_code: 1, stderr: "heatorder: {message}\n" }
 }
 
-test "a table is read and printed" with scenarios {
+test "a table is printed in the old order" with scenarios {
   with_table(genes, () => {
-    expect run_command("genes.csv") == CommandResult { stdout: genes }
+    expect run_command("genes.csv") == CommandResult { stdout: "gene,level\nc,0\nb,1\na,7\nd,10\n" }
   })
 }
 

@@ -80,7 +80,7 @@ fn measurements(cells: [Text], line: Size) -> List<F64> {
 }
 
 // Writes the header, and then the rows that `order` lists.
-pub fn Sheet.text_in_order(self, order: [Size]) -> Text {
+pub fn Sheet.text_in_order(self, order: [Int]) -> Text {
   var text = ""
   if @has_byte_order_mark { text.add(byte_order_mark) }
   csv.add_exact_row(edit text, @header, @separator, line_ending: :lf)

@@ -2,5 +2,6 @@
 # Runs the built program, $PROGRAM, on a real file.
 set -eu
 
-printf 'gene,level\na,0\nb,1\n' > genes.csv
-"$PROGRAM" genes.csv | diff genes.csv -
+printf 'gene,level\na,1\nb,0\n' > genes.csv
+printf 'gene,level\nb,0\na,1\n' > expected
+"$PROGRAM" genes.csv | diff expected -

@@ -1,0 +1,1 @@
+# files: legacy/heatmap_cluster.py

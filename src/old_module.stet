@@ -1,0 +1,35 @@
+// Calls the old Python module, legacy/heatmap_cluster.py. old_module.py answers the port.
+import glue
+import ./tree { Join, Tree }
+
+pub port OldModule {
+  // There's no time limit, since a whole genome takes minutes.
+  cluster_and_order(rows: [List<F64>]) readonly within forever
+    -> ok(List<Join>) | failed(glue.LibraryError)
+}
+
+pub type Problem = failed(Text) | no_answer | not_a_tree
+
+Problem is Shown {
+  fn text(self) -> Text {
+    match self {
+      :failed(reason) => "the Python module failed: {reason}"
+      :no_answer => "the Python module didn't answer"
+      :not_a_tree => "the Python module's answer isn't a tree of the table's rows"
+    }
+  }
+}
+
+// The tree of the rows, with its branches ordered by their averages.
+pub fn tree_of(rows: [List<F64>]) -> Tree {
+  claim if succeeds { result.row_count() == rows.size }
+
+  joins = match OldModule.cluster_and_order(rows) {
+    :ok(joins) => joins
+    :failed(error) => fail Problem.failed(error.message)
+    :timed_out | :canceled | :malformed => fail Problem.no_answer
+  }
+
+  if joins.size + 1 != rows.size { fail Problem.not_a_tree }
+  Tree.of(joins) else fail Problem.not_a_tree
+}

@@ -1,0 +1,64 @@
+part of tree
+
+// The rows that a stack of nodes stands for. The top of the stack is drawn first.
+spec fn rows_pending(joins: [Join], stack: [Int]) -> [Int] {
+  top = stack.last() else return []
+  rows_under(joins, top) + rows_pending(joins, stack[..stack.size - 1])
+}
+
+spec fn times_under(joins: [Join], node: Int, row: Int) -> Int {
+  rows_under(joins, node).count_of(row)
+}
+
+// Counting a row under the first nodes finds it once as itself, and once for each branch it's
+// under.
+proof fn count_under_nodes(joins: [Join], done: Int, row: Int) {
+  require joins_earlier_nodes(joins), 0 <= done <= joins.size
+  decreases done
+  claim range_list(0, joins.size + 1 + done).sum(node => times_under(joins, node, row))
+    == range_list(0, joins.size + 1).count_of(row)
+      + branches(joins[..done]).sum(node => times_under(joins, node, row))
+
+  if done == 0 {
+    count_under_rows(joins, joins.size + 1, row)
+  } else {
+    count_under_nodes(joins, done - 1, row)
+    join = joins[done - 1]
+    prove branches(joins[..done]) == branches(joins[..done - 1]) + [join.upper, join.lower]
+    prove times_under(joins, joins.size + done, row)
+      == times_under(joins, join.upper, row) + times_under(joins, join.lower, row)
+  }
+}
+
+proof fn count_under_rows(joins: [Join], count: Int, row: Int) {
+  require 0 <= count <= joins.size + 1
+  decreases count
+  claim range_list(0, count).sum(node => times_under(joins, node, row))
+    == range_list(0, count).count_of(row)
+
+  if count > 0 { count_under_rows(joins, count - 1, row) }
+}
+
+// The branches are all the nodes but the root, so they cancel out of the count above.
+proof fn root_has_row_once(tree: Tree, row: Int) {
+  claim rows_under(tree.joins, tree.root()).count_of(row)
+    == range_list(0, tree.row_count()).count_of(row)
+
+  count_under_nodes(tree.joins, tree.joins.size, row)
+  permutation_sum(
+    branches(tree.joins),
+    range_list(0, tree.root()),
+    node => times_under(tree.joins, node, row),
+  )
+}
+
+proof fn root_has_every_row(tree: Tree) {
+  claim is_permutation(rows_under(tree.joins, tree.root()), range_list(0, tree.row_count()))
+
+  prove every row: Int {
+    rows_under(tree.joins, tree.root()).count_of(row)
+      == range_list(0, tree.row_count()).count_of(row)
+  } by {
+    root_has_row_once(tree, row)
+  }
+}

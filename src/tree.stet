@@ -1,0 +1,74 @@
+// A clustering tree, as it's drawn beside a heat map, with its rows running from top to bottom.
+//
+// Nodes are numbered as in SciPy: first the rows, and then the joins, of which the last is the
+// root. Nothing here recurses, since a table with thousands of equal rows has a tree that deep.
+part proofs/tree
+
+pub data Join { upper: Int, lower: Int, height: F64 }
+
+pub type Tree { pub readonly joins: List<Join> }
+  claim joins_earlier_nodes(@joins)
+  // Each node but the root is a branch of exactly one join.
+  claim is_permutation(branches(@joins), range_list(0, 2 * @joins.size))
+
+spec fn joins_earlier_nodes(joins: [Join]) -> Bool {
+  every at, join in joins {
+    0 <= join.upper <= joins.size + at and 0 <= join.lower <= joins.size + at
+  }
+}
+
+spec fn branches(joins: [Join]) -> [Int] { joins.flat_map(join => [join.upper, join.lower]) }
+
+// The rows of a cluster, from top to bottom.
+pub spec fn rows_under(joins: [Join], node: Int) -> [Int] {
+  decreases node
+
+  if node <= joins.size { return [node] }
+  join = joins.get(node - joins.size - 1) else return []
+  if not (0 <= join.upper < node and 0 <= join.lower < node) { return [] }
+  rows_under(joins, join.upper) + rows_under(joins, join.lower)
+}
+
+// Returns none unless the joins make one tree over all the rows.
+pub fn Tree.of(take joins: List<Join>) -> Tree? {
+  claim if result is some(tree) { identical(tree.joins, old joins) }
+
+  for at, join in joins {
+    node = joins.size + 1 + at
+    if not (0 <= join.upper < node and 0 <= join.lower < node) { return none }
+  }
+
+  used = joins.flat_map(join => [join.upper, join.lower]).sorted()
+  if used != List.filled_by(2 * joins.size, node => node) { return none }
+  Tree { joins }
+}
+
+pub fn Tree.row_count(self) -> Int { @joins.size + 1 }
+pub fn Tree.root(self) -> Int { 2 * @joins.size }
+
+// Returns none if the node is a row.
+pub fn Tree.join_at(self, node: Int) -> Join? {
+  require 0 <= node <= @root()
+
+  if node < @row_count() { none } else { @joins[node - @row_count()] }
+}
+
+// The table's rows, from top to bottom.
+pub fn Tree.order(self) -> List<Int> {
+  claim result == rows_under(@joins, @root())
+  claim is_permutation(result, range_list(0, @row_count())) by { root_has_every_row(self) }
+
+  var order = List<Int>(), pending: List<Int> = [@root()]
+  while pending.pop() is some(node) {
+    invariant every each in pending { 0 <= each <= @root() }
+    invariant order + rows_pending(@joins, pending) == rows_under(@joins, @root())
+
+    if @join_at(node) is some(join) {
+      pending.extend([join.lower, join.upper])
+    } else {
+      order.push(node)
+    }
+  }
+
+  order
+}

@@ -1,0 +1,24 @@
+import ./samples { picked_tree, tree_with }
+
+test "the order runs through each upper branch, and then the lower one" {
+  expect tree_with([])?.order() == [0]
+  expect tree_with([(2, 0), (1, 3), (5, 4)])?.order() == [1, 3, 2, 0]
+}
+
+test "joins that aren't one tree over all the rows are refused" {
+  expect tree_with([(0, 0)]) is none          // A row is used twice.
+  expect tree_with([(0, 1), (1, 2)]) is none  // A cluster is left out.
+  expect tree_with([(0, 3), (1, 2)]) is none  // A cluster contains itself.
+  expect tree_with([(0, -1)]) is none
+  expect tree_with([(0, 7)]) is none
+}
+
+test "a tree of any shape is accepted" (picks: List<(u8, u8)>) {
+  expect picked_tree(picks).order().sorted() == List.filled_by(picks.size + 1, row => row)
+}
+
+test "a very deep tree doesn't overflow the stack" {
+  count = 100_000
+  chain = List.filled_by(count - 1, at => (if at == 0 { 0 } else { count + at - 1 }, at + 1))
+  expect tree_with(chain)?.order() == List.filled_by(count, row => row)
+}
