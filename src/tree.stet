@@ -72,3 +72,55 @@ pub fn Tree.order(self) -> List<Int> {
 
   order
 }
+
+// The places that a cluster's rows have in the order, from `start` up to but not including `end`.
+pub data Span { start: Int, end: Int }
+
+pub fn Span.size(self) -> Int { @end - @start }
+
+// Whether the span of the order holds just this node's rows.
+pub spec fn Tree.fills(self, node: Int, span: Span) -> Bool {
+  order = rows_under(@joins, @root())
+  0 <= span.start <= span.end <= order.size
+    and order[span.start..span.end] == rows_under(@joins, node)
+}
+
+// Where each node's rows are.
+pub fn Tree.spans(self) -> List<Span> {
+  // Every cluster is contiguous.
+  claim result.size == @root() + 1
+  claim every node, span in result { @fills(node, span) }
+
+  sizes = @sizes()
+  var spans = List.filled(sizes.size, Span { start: 0, end: sizes[@root()] })
+  prove every node in 0..@root() {
+    0 <= parent(@joins, node) < @joins.size and node < @row_count() + parent(@joins, node)
+  } by {
+    has_parent(self, node)
+  }
+
+  for at, join in reverse @joins {
+    invariant spans.size == @root() + 1 and @fills(@root(), spans[@root()])
+    invariant every node in 0..@root() {
+      if parent(@joins, node) >= at { @fills(node, spans[node]) }
+    }
+
+    Span { start, end } = spans[@row_count() + at]
+    middle = start + sizes[join.upper]
+    proof branches_fill_parts(self, at, Span { start, end }, middle)
+    spans[join.upper] = Span { start, end: middle }
+    spans[join.lower] = Span { start: middle, end }
+  }
+
+  spans
+}
+
+// How many rows each node has.
+fn Tree.sizes(self) -> List<Int> {
+  claim result.size == @root() + 1
+  claim every node, size in result { size == rows_under(@joins, node).size }
+
+  var sizes = List.filled(@row_count(), 1)
+  for join in @joins { sizes.push(sizes[join.upper] + sizes[join.lower]) }
+  sizes
+}

@@ -22,3 +22,9 @@ test "a very deep tree doesn't overflow the stack" {
   chain = List.filled_by(count - 1, at => (if at == 0 { 0 } else { count + at - 1 }, at + 1))
   expect tree_with(chain)?.order() == List.filled_by(count, row => row)
 }
+
+test "each node spans its own rows" {
+  spans = tree_with([(2, 0), (1, 3), (5, 4)])?.spans() else panic("that's a tree")
+  expect spans.map(span => (span.start, span.end))
+    == [(3, 4), (0, 1), (2, 3), (1, 2), (2, 4), (0, 2), (0, 4)]
+}

@@ -62,3 +62,37 @@ proof fn root_has_every_row(tree: Tree) {
     root_has_row_once(tree, row)
   }
 }
+
+// The index of the join that has this node as a branch, or `joins.size` if there's none.
+spec fn parent(joins: [Join], node: Int) -> Int {
+  joins.find_where(join => join.upper == node or join.lower == node) else joins.size
+}
+
+proof fn branch_has_parent(joins: [Join], node: Int) {
+  require branches(joins).count_of(node) > 0
+  decreases joins.size
+  claim any join in joins { join.upper == node or join.lower == node }
+
+  last = joins[joins.size - 1]
+  prove branches(joins) == branches(joins[..joins.size - 1]) + [last.upper, last.lower]
+  if last.upper != node and last.lower != node { branch_has_parent(joins[..joins.size - 1], node) }
+}
+
+proof fn has_parent(tree: Tree, node: Int) {
+  require 0 <= node < tree.root()
+  claim 0 <= parent(tree.joins, node) < tree.joins.size
+  claim node < tree.row_count() + parent(tree.joins, node)
+
+  prove range_list(0, tree.root())[node] == node
+
+  permutation_count_of(branches(tree.joins), range_list(0, tree.root()), node)
+  branch_has_parent(tree.joins, node)
+}
+
+proof fn branches_fill_parts(tree: Tree, at: Int, span: Span, middle: Int) {
+  require 0 <= at < tree.joins.size, tree.fills(tree.row_count() + at, span)
+  require middle == span.start + rows_under(tree.joins, tree.joins[at].upper).size
+  claim span.start <= middle <= span.end
+  claim tree.fills(tree.joins[at].upper, Span { start: span.start, end: middle })
+  claim tree.fills(tree.joins[at].lower, Span { start: middle, end: span.end })
+}
