@@ -1,5 +1,9 @@
 // These tests run the real main on a simulated machine.
-import server/scenarios { CommandResult, run_command }
+import glue
+import server/scenarios {
+  CommandResult, check_all_or_nothing, check_concurrent, read_file, run_command, write_file,
+}
+import ./old_module { OldModule }
 
 const genes = "gene,level\na,7\nb,1\nc,0\nd,10\n"
 
@@ -11,17 +15,62 @@ fn refusal(message: Str) -> CommandResult {
   CommandResult { exit_code: 1, stderr: "heatorder: {message}\n" }
 }
 
-test "a table is printed in the old order" with scenarios {
+test "the table and its tree are saved" with scenarios {
   with_table(genes, () => {
-    expect run_command("genes.csv") == CommandResult { stdout: "gene,level\nc,0\nb,1\na,7\nd,10\n" }
+    expect run_command("genes.csv out") == CommandResult {}
+    expect read_file("out/table.csv") == "gene,level\nc,0\nb,1\na,7\nd,10\n"
+    expect read_file("out/tree.csv") == """
+      first_row,last_row,height,upper_position,upper_height,lower_position,lower_height
+      1,2,1,1,0,2,0
+      3,4,3,3,0,4,0
+      1,4,8,1.5,1,3.5,3
+
+      """
+  })
+}
+
+test "a table with tabs keeps them" with scenarios {
+  with_table("gene\tlevel\na\t1\n", () => {
+    expect run_command("genes.csv out").exit_code == 0
+    expect read_file("out/table.tsv") == "gene\tlevel\na\t1\n"
   })
 }
 
 test "a bad table is refused, with the place of its mistake" with scenarios {
   with_table("gene,level\na,NA\n", () => {
-    expect run_command("genes.csv")
+    expect run_command("genes.csv out")
       == refusal("genes.csv: line 2, column 2: expected a number, but found \"NA\"")
-    expect run_command("other.csv") == refusal("other.csv: no such file or folder")
-    expect run_command("").exit_code == 2
+    expect run_command("other.csv out") == refusal("other.csv: no such file or folder")
+    expect run_command("genes.csv").exit_code == 2
+    expect read_file("out/table.csv") is none
+  })
+}
+
+test "a failure in Python is reported, and nothing is saved" with scenarios {
+  with_table(genes, () => {
+    OldModule.cluster_and_order.answer_next(:failed(glue.LibraryError { message: "no memory" }))
+    expect run_command("genes.csv out") == refusal("the Python module failed: no memory")
+    expect read_file("out/table.csv") is none
+  })
+}
+
+test "nothing is overwritten" with scenarios {
+  with_table(genes, () => {
+    write_file("out/table.csv", "earlier")
+    expect run_command("genes.csv out") == refusal("out already exists, so name a new folder")
+    expect run_command("genes.csv genes.csv")
+      == refusal("genes.csv already exists, so name a new folder")
+    expect read_file("out/table.csv") == "earlier" and read_file("genes.csv") == genes
+  })
+}
+
+test "whatever fails, the results are all there or none are" with scenarios {
+  with_table(genes, () => check_all_or_nothing("genes.csv out"))
+}
+
+test "two runs that name the same folder don't mix their results" with scenarios {
+  with_table(genes, () => {
+    write_file("other.csv", "gene,level\nx,1\ny,2\n")
+    check_concurrent("genes.csv out", "other.csv out")
   })
 }

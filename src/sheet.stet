@@ -90,3 +90,7 @@ pub fn Sheet.text_in_order(self, order: [Int]) -> Text {
 
   text
 }
+
+pub fn Sheet.extension(self) -> Str {
+  if @separator == '\t' { "tsv" } else { "csv" }
+}
