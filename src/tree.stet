@@ -124,3 +124,31 @@ fn Tree.sizes(self) -> List<Int> {
   for join in @joins { sizes.push(sizes[join.upper] + sizes[join.lower]) }
   sizes
 }
+
+// Whether each cluster has the same rows and the same height in both trees.
+pub spec fn Tree.has_clusters_of(self, other: Tree) -> Bool {
+  @joins.size == other.joins.size
+    and (every at, join in @joins { identical(join.height, other.joins[at].height) })
+    and (every node in 0..=@root() {
+      is_permutation(rows_under(@joins, node), rows_under(other.joins, node))
+    })
+}
+
+// Swaps the two branches of each join whose flag is set.
+pub fn Tree.flipped(self, flips: [Bool]) -> Tree {
+  require flips.size == @joins.size
+  claim result.has_clusters_of(self)
+
+  joins =
+    List.filled_by(@joins.size, at => if flips[at] { @joins[at].flipped() } else { @joins[at] })
+  proof flips_keep_branches(joins, @joins)
+  prove every node in 0..=@root() {
+    is_permutation(rows_under(joins, node), rows_under(@joins, node))
+  } by {
+    flips_keep_rows(joins, @joins, node)
+  }
+
+  Tree { joins }
+}
+
+fn Join.flipped(self) -> Join { Join { upper: @lower, lower: @upper, height: @height } }

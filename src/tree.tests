@@ -28,3 +28,11 @@ test "each node spans its own rows" {
   expect spans.map(span => (span.start, span.end))
     == [(3, 4), (0, 1), (2, 3), (1, 2), (2, 4), (0, 2), (0, 4)]
 }
+
+test "a flip swaps two branches, and leaves the order inside each" {
+  tree = tree_with([(0, 1), (2, 3), (4, 5)]) else panic("that's a tree")
+  expect tree.flipped([false, false, false]) == tree
+  expect tree.flipped([true, false, false]).order() == [1, 0, 2, 3]
+  expect tree.flipped([false, false, true]).order() == [2, 3, 0, 1]
+  expect tree.flipped([true, true, true]).order() == [3, 2, 1, 0]
+}

@@ -96,3 +96,35 @@ proof fn branches_fill_parts(tree: Tree, at: Int, span: Span, middle: Int) {
   claim tree.fills(tree.joins[at].upper, Span { start: span.start, end: middle })
   claim tree.fills(tree.joins[at].lower, Span { start: middle, end: span.end })
 }
+
+spec fn differ_by_flips(a: [Join], b: [Join]) -> Bool {
+  a.size == b.size and every at, join in a {
+    (join.upper == b[at].upper and join.lower == b[at].lower)
+      or (join.upper == b[at].lower and join.lower == b[at].upper)
+  }
+}
+
+proof fn flips_keep_branches(a: [Join], b: [Join]) {
+  require differ_by_flips(a, b)
+  claim is_permutation(branches(a), branches(b))
+
+  permutation_flat_map(a, b, join => [join.upper, join.lower])
+}
+
+proof fn flips_keep_rows(a: [Join], b: [Join], node: Int) {
+  require differ_by_flips(a, b), joins_earlier_nodes(a), 0 <= node <= 2 * a.size
+  decreases node
+  claim is_permutation(rows_under(a, node), rows_under(b, node))
+
+  if node > a.size {
+    join = a[node - a.size - 1]
+    flips_keep_rows(a, b, join.upper)
+    flips_keep_rows(a, b, join.lower)
+    prove every row: Int {
+      rows_under(a, node).count_of(row) == rows_under(b, node).count_of(row)
+    } by {
+      permutation_count_of(rows_under(a, join.upper), rows_under(b, join.upper), row)
+      permutation_count_of(rows_under(a, join.lower), rows_under(b, join.lower), row)
+    }
+  }
+}
