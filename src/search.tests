@@ -1,0 +1,71 @@
+import random
+import ./samples { picked_tree, tree_with }
+
+// Up to nine rows, which have 256 orders.
+type Picks = List<(u8, u8)> where it.size <= 8
+
+// Every order that flips can give. This and `plain_score` share no code with the search.
+fn all_orders(joins: [Join], node: Int) -> List<List<Int>> {
+  if node <= joins.size { return [[node]] }
+
+  join = joins[node - joins.size - 1]
+  var orders = List<List<Int>>()
+  for upper in all_orders(joins, join.upper) {
+    for lower in all_orders(joins, join.lower) {
+      orders.push(upper + lower)
+      orders.push(lower + upper)
+    }
+  }
+
+  orders
+}
+
+fn plain_score(values: [List<F64>], order: [Int]) -> F64 {
+  var total = 0.0
+  for place in 1..order.size {
+    var squares = 0.0
+    for column, value in values[order[place]] {
+      squares += (value - values[order[place - 1]][column]).powi(2)
+    }
+
+    total += squares.sqrt()
+  }
+
+  total
+}
+
+fn best_order(tree: Tree, values: [List<F64>]) -> List<Int> {
+  tree.flipped(best_flips(tree, values)).order()
+}
+
+test "similar rows from two clusters are brought together" {
+  tree = tree_with([(0, 1), (2, 3), (4, 5)]) else panic("that's a tree")
+  expect best_flips(tree, [[1.0], [0.0], [9.0], [8.0]]) == [true, true, false]
+  expect best_flips(tree, [[0.0], [1.0], [8.0], [9.0]]) == [false, false, false]
+}
+
+test "no flips give a lower score" (picks: Picks, has_ties: Bool, seed: u32) {
+  tree = picked_tree(picks)
+  var rng = random.new(seed)
+  values = List.filled_by(tree.row_count(), _ => List.filled_by(3, _ => if has_ties {
+    F64(rng.below(2))
+  } else {
+    rng.float()
+  }))
+
+  found = plain_score(values, best_order(tree, values))
+  for order in all_orders(tree.joins, tree.root()) {
+    expect found <= plain_score(values, order) + 1e-12
+  }
+}
+
+// Points along a line have one best order, which is known without trying the others.
+test "a larger tree that was scrambled is put back in order" (seed: u32) {
+  var rng = random.new(seed)
+  tree = picked_tree(List.filled_by(99, _ => (u8(rng.below(256)), u8(rng.below(256)))))
+  hidden = tree.flipped(List.filled_by(99, at => at < 98 and rng.below(2) == 0)).order()
+  var values = List.filled(100, List<F64>())
+  for place, row in hidden { values[row] = [F64(place * place)] }
+
+  expect best_order(tree, values) == hidden
+}
