@@ -1,11 +1,12 @@
 // heatorder TABLE OUT
 //
-// Reads a heat map's table, and saves it in the old module's order, along with its tree.
+// Clusters a heat map's rows with the old Python module, flips the tree's branches to put similar
+// rows side by side, and saves the table, the tree's coordinates and both scores.
 import cli
 import io
 import system
-import ./drawing
 import ./old_module
+import ./ordering
 import ./results
 import ./sheet { Sheet }
 
@@ -36,16 +37,13 @@ fn run(options: Options) {
   refuse_if_taken(options.out)
   input = read_sheet(options.input)
   old_tree = old_module.tree_of(input.values) catch e { fail Failure { message: "{e}" } }
-  files = [
-    results.File {
-      name: "table.{input.extension()}",
-      contents: input.text_in_order(old_tree.order()),
-    },
-    results.File { name: "tree.csv", contents: drawing.as_csv(old_tree) },
-  ]
-
-  results.save(options.out.path(), files) catch e {
+  best = ordering.improve(old_tree, input.values)
+  results.save(options.out.path(), input, best) catch e {
     fail Failure { message: "couldn't save {options.out.text()}: {e}" }
+  }
+
+  io.write_stdout(results.summary(best)) catch e {
+    fail Failure { message: "the results were saved, but the scores couldn't be printed: {e}" }
   }
 }
 

@@ -5,7 +5,8 @@ import server/scenarios {
 }
 import ./old_module { OldModule }
 
-const genes = "gene,level\na,7\nb,1\nc,0\nd,10\n"
+// The old module orders these by their averages, as a, b, c and d, though it's a that is nearest c.
+const genes = "gene,early,late\nd,16,0\nb,-3,4.0\nc,12,0\na,0,0\n"
 
 fn with_table(text: Str, scene: fn()) {
   scenarios.run(main, autostart: false, files: [("genes.csv", text.bytes)], scene)
@@ -15,15 +16,24 @@ fn refusal(message: Str) -> CommandResult {
   CommandResult { exit_code: 1, stderr: "heatorder: {message}\n" }
 }
 
-test "the table and its tree are saved" with scenarios {
+test "the table, its tree and both scores are saved" with scenarios {
+  scores = """
+    Rows: 4
+    Clustering: average linkage of Euclidean distances
+    Score: sum of the Euclidean distances between neighboring rows
+    Old score, with branches ordered by average value: 24.524175
+    New score, with optimal leaf ordering: 21
+
+    """
   with_table(genes, () => {
-    expect run_command("genes.csv out") == CommandResult {}
-    expect read_file("out/table.csv") == "gene,level\nc,0\nb,1\na,7\nd,10\n"
+    expect run_command("genes.csv out") == CommandResult { stdout: scores }
+    expect read_file("out/scores.txt") == scores
+    expect read_file("out/table.csv") == "gene,early,late\nb,-3,4.0\na,0,0\nc,12,0\nd,16,0\n"
     expect read_file("out/tree.csv") == """
       first_row,last_row,height,upper_position,upper_height,lower_position,lower_height
-      1,2,1,1,0,2,0
-      3,4,3,3,0,4,0
-      1,4,8,1.5,1,3.5,3
+      3,4,4,3,0,4,0
+      1,2,5,1,0,2,0
+      1,4,15.735165633801905,1.5,5,3.5,4
 
       """
   })

@@ -1,13 +1,35 @@
-// Saves the results in a new folder. It appears whole or not at all, so a tree is never left beside
-// a table from another run.
+// What a run produces, and how it's saved.
 import file_trees
+import printf
 import system
+import ./drawing
+import ./ordering { Ordering }
+import ./sheet { Sheet }
 
-pub data File { name: Text, contents: Text }
+// Both scores, with what a methods section has to say about them.
+pub fn summary(ordering: Ordering) -> Text {
+  """
+    Rows: {ordering.tree.row_count()}
+    Clustering: average linkage of Euclidean distances
+    Score: sum of the Euclidean distances between neighboring rows
+    Old score, with branches ordered by average value: {rounded(ordering.old_score)}
+    New score, with optimal leaf ordering: {rounded(ordering.new_score)}
 
-pub fn save(folder: Path, files: [File]) {
+    """
+}
+
+fn rounded(score: F64) -> Text { printf.format_double(score, 'g', 8) }
+
+// Makes a new folder. It appears whole or not at all, so a tree is never left beside a table from
+// another run.
+pub fn save(folder: Path, input: Sheet, ordering: Ordering) {
   options = system.TreeOptions { max_total_bytes: Size.largest(), mode: 0o666 }
   file_trees.save_tree_with(folder, options, (edit writer) => {
-    for file in files { writer.add_file(file.name, add => add(file.contents)) }
+    writer.add_file(
+      "table.{input.extension()}",
+      add => add(input.text_in_order(ordering.tree.order())),
+    )
+    writer.add_file("tree.csv", add => add(drawing.as_csv(ordering.tree)))
+    writer.add_file("scores.txt", add => add(summary(ordering)))
   })
 }
