@@ -3,6 +3,7 @@
 // Clusters a heat map's rows with the old Python module, flips the tree's branches to put similar
 // rows side by side, and saves the table, the tree's coordinates and both scores.
 import cli
+import error
 import io
 import system
 import ./old_module
@@ -25,22 +26,17 @@ fn read_sheet(file: cli.File) -> Sheet {
   Sheet.parse(text) catch problem { fail Failure { message: "{file.text()}: {problem}" } }
 }
 
-// Saving refuses this too, but only after what may be minutes of work.
-fn refuse_if_taken(out: cli.File) {
-  is_taken = io.exists(out.path()) catch e { fail Failure { message: "{e.unquoted()}" } }
-  if is_taken {
-    fail Failure { message: "{out.text()} already exists, so name a new folder" }
-  }
+fn save_failure(out: cli.File, cause: error.Error) -> Failure {
+  Failure { message: "can't make the new folder {out.text()}: {cause}" }
 }
 
 fn run(options: Options) {
-  refuse_if_taken(options.out)
   input = read_sheet(options.input)
+  results.check_can_save(options.out.path()) catch e { fail save_failure(options.out, e) }
+
   old_tree = old_module.tree_of(input.values) catch e { fail Failure { message: "{e}" } }
   best = ordering.improve(old_tree, input.values)
-  results.save(options.out.path(), input, best) catch e {
-    fail Failure { message: "couldn't save {options.out.text()}: {e}" }
-  }
+  results.save(options.out.path(), input, best) catch e { fail save_failure(options.out, e) }
 
   io.write_stdout(results.summary(best)) catch e {
     fail Failure { message: "the results were saved, but the scores couldn't be printed: {e}" }

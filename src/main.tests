@@ -67,10 +67,19 @@ test "a failure in Python is reported, and nothing is saved" with scenarios {
 test "nothing is overwritten" with scenarios {
   with_table(genes, () => {
     write_file("out/table.csv", "earlier")
-    expect run_command("genes.csv out") == refusal("out already exists, so name a new folder")
+    expect run_command("genes.csv out")
+      == refusal("can't make the new folder out: it already exists")
     expect run_command("genes.csv genes.csv")
-      == refusal("genes.csv already exists, so name a new folder")
+      == refusal("can't make the new folder genes.csv: it already exists")
     expect read_file("out/table.csv") == "earlier" and read_file("genes.csv") == genes
+  })
+}
+
+test "a folder that can't be made is reported before the clustering" with scenarios {
+  with_table(genes, () => {
+    expect run_command("genes.csv typo/out")
+      == refusal("can't make the new folder typo/out: no such file or folder")
+    expect OldModule.cluster_and_order never called
   })
 }
 

@@ -23,8 +23,7 @@ fn rounded(score: F64) -> Text { printf.format_double(score, 'g', 8) }
 // Makes a new folder. It appears whole or not at all, so a tree is never left beside a table from
 // another run.
 pub fn save(folder: Path, input: Sheet, ordering: Ordering) {
-  options = system.TreeOptions { max_total_bytes: Size.largest(), mode: 0o666 }
-  file_trees.save_tree_with(folder, options, (edit writer) => {
+  file_trees.save_tree_with(folder, folder_options(), (edit writer) => {
     writer.add_file(
       "table.{input.extension()}",
       add => add(input.text_in_order(ordering.tree.order())),
@@ -32,4 +31,17 @@ pub fn save(folder: Path, input: Sheet, ordering: Ordering) {
     writer.add_file("tree.csv", add => add(drawing.as_csv(ordering.tree)))
     writer.add_file("scores.txt", add => add(summary(ordering)))
   })
+}
+
+data Rehearsal {}
+
+// Starts a save and abandons it, to find a mistyped or forbidden folder before minutes of work.
+pub fn check_can_save(folder: Path) {
+  file_trees.save_tree_with(folder, folder_options(), (edit _writer) => {
+    fail Rehearsal {}
+  }) catch Rehearsal {} {}
+}
+
+fn folder_options() -> system.TreeOptions {
+  system.TreeOptions { max_total_bytes: Size.largest(), mode: 0o666 }
 }
