@@ -23,6 +23,8 @@ fn rounded(score: F64) -> Text { printf.format_double(score, 'g', 8) }
 // Makes a new folder. It appears whole or not at all, so a tree is never left beside a table from
 // another run.
 pub fn save(folder: Path, input: Sheet, ordering: Ordering) {
+  proved require ordering.tree.row_count() == input.values.size
+
   file_trees.save_tree_with(folder, folder_options(), (edit writer) => {
     writer.add_file(
       "table.{input.extension()}",

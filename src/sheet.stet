@@ -13,6 +13,7 @@ pub type Sheet {
   rows: List<List<Text>>,  // Cells are written back from this text, so 1.50 stays 1.50.
   pub readonly values: List<List<F64>>,
 }
+  claim @rows.size == @values.size
 
 pub type Problem =
   | malformed(csv.ParseError)
@@ -79,12 +80,30 @@ fn measurements(cells: [Text], line: Size) -> List<F64> {
   values
 }
 
-// Writes the header, and then the rows that `order` lists.
+// A row of cells as a line of the file.
+spec fn Sheet.line(self, cells: [Text]) -> [u8] {
+  csv.format_row(cells, cells.size, @separator) + "\n"
+}
+
+spec fn Sheet.first_line(self) -> [u8] {
+  if @has_byte_order_mark { byte_order_mark + @line(@header) } else { @line(@header) }
+}
+
+spec fn Sheet.lines(self, order: [Int]) -> [u8] {
+  order.flat_map(row => if @rows.get(row) is some(cells) { @line(cells) } else { [] })
+}
+
 pub fn Sheet.text_in_order(self, order: [Int]) -> Text {
+  // No caller can lose or repeat a row, and each row is written from the cells that were read.
+  proved require is_permutation(order, range_list(0, @values.size))
+  claim result == @first_line() + @lines(order)
+
   var text = ""
   if @has_byte_order_mark { text.add(byte_order_mark) }
   csv.add_exact_row(edit text, @header, @separator, line_ending: :lf)
-  for row in order {
+  for at, row in order {
+    invariant text == @first_line() + @lines(order[..at])
+
     csv.add_exact_row(edit text, @rows[row], @separator, line_ending: :lf)
   }
 
