@@ -93,12 +93,6 @@ pub fn Tree.spans(self) -> List<Span> {
 
   sizes = @sizes()
   var spans = List.filled(sizes.size, Span { start: 0, end: sizes[@root()] })
-  prove every node in 0..@root() {
-    0 <= parent(@joins, node) < @joins.size and node < @row_count() + parent(@joins, node)
-  } by {
-    has_parent(self, node)
-  }
-
   for at, join in reverse @joins {
     invariant spans.size == @root() + 1 and @fills(@root(), spans[@root()])
     invariant every node in 0..@root() {
@@ -107,7 +101,6 @@ pub fn Tree.spans(self) -> List<Span> {
 
     Span { start, end } = spans[@row_count() + at]
     middle = start + sizes[join.upper]
-    proof branches_fill_parts(self, at, Span { start, end }, middle)
     spans[join.upper] = Span { start, end: middle }
     spans[join.lower] = Span { start: middle, end }
   }

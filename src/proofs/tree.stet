@@ -23,10 +23,6 @@ proof fn count_under_nodes(joins: [Join], done: Int, row: Int) {
     count_under_rows(joins, joins.size + 1, row)
   } else {
     count_under_nodes(joins, done - 1, row)
-    join = joins[done - 1]
-    prove branches(joins[..done]) == branches(joins[..done - 1]) + [join.upper, join.lower]
-    prove times_under(joins, joins.size + done, row)
-      == times_under(joins, join.upper, row) + times_under(joins, join.lower, row)
   }
 }
 
@@ -39,12 +35,13 @@ proof fn count_under_rows(joins: [Join], count: Int, row: Int) {
   if count > 0 { count_under_rows(joins, count - 1, row) }
 }
 
-// The branches are all the nodes but the root, so they cancel out of the count above.
 proof fn root_has_row_once(tree: Tree, row: Int) {
   claim rows_under(tree.joins, tree.root()).count_of(row)
     == range_list(0, tree.row_count()).count_of(row)
 
   count_under_nodes(tree.joins, tree.joins.size, row)
+
+  // The branches are all the nodes but the root, so they cancel out of that count.
   permutation_sum(
     branches(tree.joins),
     range_list(0, tree.root()),
@@ -68,35 +65,6 @@ spec fn parent(joins: [Join], node: Int) -> Int {
   joins.find_where(join => join.upper == node or join.lower == node) else joins.size
 }
 
-proof fn branch_has_parent(joins: [Join], node: Int) {
-  require branches(joins).count_of(node) > 0
-  decreases joins.size
-  claim any join in joins { join.upper == node or join.lower == node }
-
-  last = joins[joins.size - 1]
-  prove branches(joins) == branches(joins[..joins.size - 1]) + [last.upper, last.lower]
-  if last.upper != node and last.lower != node { branch_has_parent(joins[..joins.size - 1], node) }
-}
-
-proof fn has_parent(tree: Tree, node: Int) {
-  require 0 <= node < tree.root()
-  claim 0 <= parent(tree.joins, node) < tree.joins.size
-  claim node < tree.row_count() + parent(tree.joins, node)
-
-  prove range_list(0, tree.root())[node] == node
-
-  permutation_count_of(branches(tree.joins), range_list(0, tree.root()), node)
-  branch_has_parent(tree.joins, node)
-}
-
-proof fn branches_fill_parts(tree: Tree, at: Int, span: Span, middle: Int) {
-  require 0 <= at < tree.joins.size, tree.fills(tree.row_count() + at, span)
-  require middle == span.start + rows_under(tree.joins, tree.joins[at].upper).size
-  claim span.start <= middle <= span.end
-  claim tree.fills(tree.joins[at].upper, Span { start: span.start, end: middle })
-  claim tree.fills(tree.joins[at].lower, Span { start: middle, end: span.end })
-}
-
 spec fn differ_by_flips(a: [Join], b: [Join]) -> Bool {
   a.size == b.size and every at, join in a {
     (join.upper == b[at].upper and join.lower == b[at].lower)
@@ -107,8 +75,6 @@ spec fn differ_by_flips(a: [Join], b: [Join]) -> Bool {
 proof fn flips_keep_branches(a: [Join], b: [Join]) {
   require differ_by_flips(a, b)
   claim is_permutation(branches(a), branches(b))
-
-  permutation_flat_map(a, b, join => [join.upper, join.lower])
 }
 
 proof fn flips_keep_rows(a: [Join], b: [Join], node: Int) {
@@ -120,11 +86,5 @@ proof fn flips_keep_rows(a: [Join], b: [Join], node: Int) {
     join = a[node - a.size - 1]
     flips_keep_rows(a, b, join.upper)
     flips_keep_rows(a, b, join.lower)
-    prove every row: Int {
-      rows_under(a, node).count_of(row) == rows_under(b, node).count_of(row)
-    } by {
-      permutation_count_of(rows_under(a, join.upper), rows_under(b, join.upper), row)
-      permutation_count_of(rows_under(a, join.lower), rows_under(b, join.lower), row)
-    }
   }
 }
