@@ -13,3 +13,14 @@
 5. No other way of flipping the branches has a smaller sum, apart from rounding.
 6. The tree's coordinates and the scores describe the table that they came with.
 7. None of my files is ever overwritten.
+
+## Other rules
+- If no flips lower the score, the old order is kept exactly.
+- An order ties with its mirror image, so the root's two branches stay as the old module put them.
+- Labels may repeat or be empty. Every row needs as many cells as the header.
+- The separator is guessed among comma, tab, semicolon and bar, and is kept. So is a byte-order mark. Numbers have a decimal point, and never a decimal comma.
+- Cells keep their exact text, even one that a spreadsheet would take for a formula. They're only quoted where needed, lines end in LF, and blank lines are dropped.
+- A value outside -1e100 to 1e100 is refused, so that distances can't overflow.
+- Scores are shown to 8 significant digits, and coordinates in full.
+- The results' folder mustn't exist, and its parent must. Both are checked before the clustering.
+- The exit code is 2 for a wrong command line, and 1 for any other failure.
