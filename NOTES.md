@@ -21,6 +21,7 @@
 - The separator is guessed among comma, tab, semicolon and bar, and is kept. So is a byte-order mark. Numbers have a decimal point, and never a decimal comma.
 - Cells keep their exact text, even one that a spreadsheet would take for a formula. They're only quoted where needed, lines end in LF, and blank lines are dropped.
 - A value outside -1e100 to 1e100 is refused, so that distances can't overflow.
+- Python's tree is refused unless its heights are finite, never negative, and in order from the lowest join to the root.
 - Scores are shown to 8 significant digits, and coordinates in full.
 - The results' folder mustn't exist, and its parent must. Both are checked before the clustering.
 - The exit code is 2 for a wrong command line, and 1 for any other failure.

@@ -4,6 +4,7 @@ import server/scenarios {
   CommandResult, check_all_or_nothing, check_concurrent, read_file, run_command, write_file,
 }
 import ./old_module { OldModule }
+import ./tree { Join }
 
 // The old module orders these by their averages, as a, b, c and d, though it's a that is nearest c.
 const genes = "gene,early,late\nd,16,0\nb,-3,4.0\nc,12,0\na,0,0\n"
@@ -60,6 +61,16 @@ test "a failure in Python is reported, and nothing is saved" with scenarios {
   with_table(genes, () => {
     OldModule.cluster_and_order.answer_next(:failed(glue.LibraryError { message: "no memory" }))
     expect run_command("genes.csv out") == refusal("the Python module failed: no memory")
+    expect read_file("out/table.csv") is none
+  })
+}
+
+test "a height that can't be drawn is reported, and nothing is saved" with scenarios {
+  with_table("gene,level\na,1\nb,2\n", () => {
+    height = each(F64.nan(), F64.infinity(), -1.0)
+    OldModule.cluster_and_order.answer_next(:ok([Join { upper: 0, lower: 1, height }]))
+    expect run_command("genes.csv out")
+      == refusal("the Python module's answer isn't a tree of the table's rows, with rising heights")
     expect read_file("out/table.csv") is none
   })
 }

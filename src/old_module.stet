@@ -15,7 +15,8 @@ Problem is Shown {
     match self {
       :failed(reason) => "the Python module failed: {reason}"
       :no_answer => "the Python module didn't answer"
-      :not_a_tree => "the Python module's answer isn't a tree of the table's rows"
+      :not_a_tree =>
+        "the Python module's answer isn't a tree of the table's rows, with rising heights"
     }
   }
 }
@@ -23,6 +24,15 @@ Problem is Shown {
 // The tree of the rows, with its branches ordered by their averages.
 pub fn tree_of(rows: [List<F64>]) -> Tree {
   claim if succeeds { result.row_count() == rows.size }
+
+  // It's the very tree that Python gave for these rows.
+  claim if succeeds {
+    any OldModule.cluster_and_order(asked) returned answer {
+      identical(asked, rows) and answer is :ok(joins) and identical(result.joins, joins)
+    }
+  }
+
+  claim OldModule.cluster_and_order.calls.size == 1
 
   joins = match OldModule.cluster_and_order(rows) {
     :ok(joins) => joins

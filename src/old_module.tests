@@ -7,6 +7,14 @@ test "the old module puts the lower average on top" {
   expect tree_of(rows[..1]).order() == [0]
 }
 
+const odd_levels = [0.0, 5e-324, 1e-300, 0.1, 0.2, 0.30000000000000004, 1e100, -1e100]
+
+test "the old module's tree is accepted despite ties and extreme values" (picks: List<(u8, u8)>) {
+  var levels: List<List<F64>> = [[0.0, 0.0]]
+  for (a, b) in picks { levels.push([odd_levels[a % 8], odd_levels[b % 8]]) }
+  expect tree_of(levels) succeeds
+}
+
 test "an answer that loses or repeats a row is refused" {
   OldModule.cluster_and_order.answer_next(:ok([Join { upper: 0, lower: 1, height: 6.0 }]))
   expect tree_of(rows) fails :not_a_tree

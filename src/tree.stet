@@ -10,6 +10,7 @@ pub type Tree { pub readonly joins: List<Join> }
   claim joins_earlier_nodes(@joins)
   // Each node but the root is a branch of exactly one join.
   claim is_permutation(branches(@joins), range_list(0, 2 * @joins.size))
+  claim heights_rise(@joins)
 
 spec fn joins_earlier_nodes(joins: [Join]) -> Bool {
   every at, join in joins {
@@ -18,6 +19,21 @@ spec fn joins_earlier_nodes(joins: [Join]) -> Bool {
 }
 
 spec fn branches(joins: [Join]) -> [Int] { joins.flat_map(join => [join.upper, join.lower]) }
+
+// Heights are finite and never negative, and the joins run from the lowest to the highest.
+pub spec fn heights_rise(joins: [Join]) -> Bool {
+  every at, join in joins {
+    join.height.is_finite()
+      and join.height >= 0.0
+      and every earlier in 0..at { joins[earlier].height <= join.height }
+  }
+}
+
+pub spec fn is_tree(joins: [Join]) -> Bool {
+  joins_earlier_nodes(joins)
+    and is_permutation(branches(joins), range_list(0, 2 * joins.size))
+    and heights_rise(joins)
+}
 
 // The rows of a cluster, from top to bottom.
 pub spec fn rows_under(joins: [Join], node: Int) -> [Int] {
@@ -29,13 +45,17 @@ pub spec fn rows_under(joins: [Join], node: Int) -> [Int] {
   rows_under(joins, join.upper) + rows_under(joins, join.lower)
 }
 
-// Returns none unless the joins make one tree over all the rows.
+// Returns none unless the joins make one tree over all the rows, from the lowest join to the root.
 pub fn Tree.of(take joins: List<Join>) -> Tree? {
+  claim (result is not none) == is_tree(old joins)
   claim if result is some(tree) { identical(tree.joins, old joins) }
 
   for at, join in joins {
     node = joins.size + 1 + at
     if not (0 <= join.upper < node and 0 <= join.lower < node) { return none }
+
+    floor = if at == 0 { 0.0 } else { joins[at - 1].height }
+    if not (join.height.is_finite() and join.height >= floor) { return none }
   }
 
   used = joins.flat_map(join => [join.upper, join.lower]).sorted()

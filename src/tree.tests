@@ -13,6 +13,25 @@ test "joins that aren't one tree over all the rows are refused" {
   expect tree_with([(0, 7)]) is none
 }
 
+fn accepts_heights(first: F64, second: F64, root: F64) -> Bool {
+  Tree.of([
+    Join { upper: 0, lower: 1, height: first },
+    Join { upper: 2, lower: 3, height: second },
+    Join { upper: 4, lower: 5, height: root },
+  ]) is not none
+}
+
+test accepts_heights {
+  1.0, 2.0, 3.0            => true
+  0.0, 0.0, 0.0            => true
+  1.0, 3.0, 2.0            => false  // The root is lower than a branch.
+  2.0, 1.0, 3.0            => false  // The lowest join isn't first.
+  -1.0, 2.0, 3.0           => false
+  1.0, 2.0, F64.infinity() => false
+  F64.nan(), 2.0, 3.0      => false
+  1.0, 2.0, F64.nan()      => false
+}
+
 test "a tree of any shape is accepted" (picks: List<(u8, u8)>) {
   expect picked_tree(picks).order().sorted() == List.filled_by(picks.size + 1, row => row)
 }
