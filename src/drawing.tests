@@ -24,3 +24,8 @@ test "no bracket is upside down or reaches outside its rows" (picks: List<(u8, u
     expect bracket.lower_position <= F64(bracket.last_row)
   }
 }
+
+test "the file reads back as the brackets" (picks: List<(u8, u8)>) {
+  tree = picked_tree(picks)
+  expect csv.decode<Bracket>(as_csv(tree), ',') == brackets(tree)
+}

@@ -93,6 +93,13 @@ pub fn Tree.order(self) -> List<Int> {
   order
 }
 
+// How many rows are above this one.
+pub spec fn Tree.place_of(self, row: Int) -> Int {
+  claim 0 <= result <= @row_count() by { root_has_every_row(self) }
+
+  rows_under(@joins, @root()).find_where(each => each == row) else 0
+}
+
 // The places that a cluster's rows have in the order, from `start` up to but not including `end`.
 pub data Span { start: Int, end: Int }
 
@@ -105,12 +112,29 @@ pub spec fn Tree.fills(self, node: Int, span: Span) -> Bool {
     and order[span.start..span.end] == rows_under(@joins, node)
 }
 
+// Whether each join's span is its upper branch's and then its lower branch's, and a row's is one
+// place.
+pub spec fn Tree.is_split_by(self, spans: [Span]) -> Bool {
+  spans.size == @root() + 1
+    and (every span in spans { 0 <= span.start < span.end <= @row_count() })
+    and (every row in 0..@row_count() { spans[row].end == spans[row].start + 1 })
+    and every at, join in @joins {
+      spans[@row_count() + at].splits(spans[join.upper], spans[join.lower])
+    }
+}
+
+pub spec fn Span.splits(self, upper: Span, lower: Span) -> Bool {
+  @start == upper.start and upper.end == lower.start and lower.end == @end
+}
+
 // Where each node's rows are.
 pub fn Tree.spans(self) -> List<Span> {
   // Every cluster is contiguous.
   claim result.size == @root() + 1
   claim every node, span in result { @fills(node, span) }
+  claim @is_split_by(result)
 
+  proof root_has_every_row(self)
   sizes = @sizes()
   var spans = List.filled(sizes.size, Span { start: 0, end: sizes[@root()] })
   for at, join in reverse @joins {
@@ -119,6 +143,11 @@ pub fn Tree.spans(self) -> List<Span> {
       if parent(@joins, node) >= at { @fills(node, spans[node]) }
     }
 
+    invariant every done in at..@joins.size {
+      spans[@row_count() + done].splits(spans[@joins[done].upper], spans[@joins[done].lower])
+    }
+
+    proof branches_differ(self, at)
     Span { start, end } = spans[@row_count() + at]
     middle = start + sizes[join.upper]
     spans[join.upper] = Span { start, end: middle }
@@ -132,6 +161,7 @@ pub fn Tree.spans(self) -> List<Span> {
 fn Tree.sizes(self) -> List<Int> {
   claim result.size == @root() + 1
   claim every node, size in result { size == rows_under(@joins, node).size }
+  claim every size in result { size >= 1 }
 
   var sizes = List.filled(@row_count(), 1)
   for join in @joins { sizes.push(sizes[join.upper] + sizes[join.lower]) }

@@ -60,9 +60,44 @@ proof fn root_has_every_row(tree: Tree) {
   }
 }
 
+pub proof fn Tree.row_fills_its_place(self, row: Int, span: Span) {
+  require 0 <= row < @row_count(), @fills(row, span)
+  claim @place_of(row) == span.start
+
+  root_has_every_row(self)
+  permutation_distinct(rows_under(@joins, @root()), range_list(0, @row_count()), each => each)
+  prove rows_under(@joins, @root()).all_distinct(each => each)
+  prove rows_under(@joins, @root())[span.start] == row
+}
+
 // The index of the join that has this node as a branch, or `joins.size` if there's none.
 spec fn parent(joins: [Join], node: Int) -> Int {
   joins.find_where(join => join.upper == node or join.lower == node) else joins.size
+}
+
+// No node is a branch twice.
+pub proof fn branches_differ(tree: Tree, at: Int) {
+  require 0 <= at < tree.joins.size
+
+  spec join = tree.joins[at]
+  claim join.upper != join.lower
+  claim every other in at + 1..tree.joins.size {
+    tree.joins[other].upper != join.upper
+      and tree.joins[other].upper != join.lower
+      and tree.joins[other].lower != join.upper
+      and tree.joins[other].lower != join.lower
+  }
+
+  branches_by_index(tree.joins)
+  permutation_distinct(branches(tree.joins), range_list(0, tree.root()), node => node)
+  prove branches(tree.joins).all_distinct(node => node)
+}
+
+proof fn branches_by_index(joins: [Join]) {
+  claim branches(joins).size == 2 * joins.size
+  claim every at, join in joins {
+    branches(joins)[2 * at] == join.upper and branches(joins)[2 * at + 1] == join.lower
+  }
 }
 
 spec fn differ_by_flips(a: [Join], b: [Join]) -> Bool {
