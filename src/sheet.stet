@@ -14,6 +14,16 @@ pub type Sheet {
   pub readonly values: List<List<F64>>,
 }
   claim @rows.size == @values.size
+  claim every at, cells in @rows {
+    cells.size == @header.size and are_read_from(@values[at], cells)
+  }
+
+// Whether these are the numbers that the cells after the label spell, and all are within range.
+spec fn are_read_from(values: [F64], cells: [Text]) -> Bool {
+  values.size + 1 == cells.size and every at, value in values {
+    identical(cells[at + 1].trim().to_float(), some(value)) and value.abs() <= 1e100
+  }
+}
 
 pub type Problem =
   | malformed(csv.ParseError)
@@ -41,7 +51,22 @@ Problem is Shown {
 
 fn Cell.place(self) -> Text { "line {@line}, column {@column}" }
 
+// The cells of a file, as the csv library defines them, with none of this module's code.
+pub spec fn cells_in(text: [u8], separator: u8) -> [List<List<u8>>] {
+  csv.table_of(csv.without_bom(text, true), separator)
+}
+
+// Whether this has the text's header and every one of its rows, in order, and nothing else.
+pub spec fn Sheet.is_read_from(self, text: [u8]) -> Bool {
+  csv.has_same_cells([@header] + @rows, cells_in(text, @separator))
+    and @has_byte_order_mark == text.starts_with(byte_order_mark)
+}
+
 pub fn Sheet.parse(text: Str) -> Sheet {
+  claim if succeeds {
+    result.is_read_from(text) and result.separator == csv.guess_separator(text)
+  }
+
   separator = csv.guess_separator(text)
   var reader = csv.reader(text, separator)
   if not next_row(edit reader) { fail Problem.no_rows }
@@ -50,6 +75,16 @@ pub fn Sheet.parse(text: Str) -> Sheet {
 
   var rows = List<List<Text>>(), values = List<List<F64>>()
   while next_row(edit reader) {
+    spec whole = cells_in(text, separator)
+
+    invariant reader.separator_byte() == separator and not reader.is_exact()
+    invariant rows.size == values.size and rows.size < whole.size
+    invariant csv.has_same_cells([header] + rows, whole[..rows.size + 1])
+    invariant whole[rows.size + 1..] == csv.table_of(reader.remaining(), separator)
+    invariant every at, cells in rows {
+      cells.size == header.size and are_read_from(values[at], cells)
+    }
+
     if reader.row.size != header.size {
       fail Problem.wrong_width(reader.line, reader.row.size, header.size)
     }
@@ -68,6 +103,9 @@ fn next_row(edit reader: csv.Reader) -> Bool {
 
 // Reads every cell but the first, which is the label.
 fn measurements(cells: [Text], line: Size) -> List<F64> {
+  proved require cells.size > 0
+  claim if succeeds { are_read_from(result, cells) }
+
   var values = List<F64>()
   for at in 1..cells.size {
     text = cells[at]
