@@ -1,4 +1,6 @@
 // The biologist's table: a header, and then rows that each have a label and some measurements.
+part proofs/sheet
+
 import csv
 
 const byte_order_mark = "\u{feff}"
@@ -13,7 +15,7 @@ pub type Sheet {
   rows: List<List<Text>>,  // Cells are written back from this text, so 1.50 stays 1.50.
   pub readonly values: List<List<F64>>,
 }
-  claim @rows.size == @values.size
+  claim @rows.size == @values.size and @header.size >= 2
   claim every at, cells in @rows {
     cells.size == @header.size and are_read_from(@values[at], cells)
   }
@@ -131,10 +133,20 @@ spec fn Sheet.lines(self, order: [Int]) -> [u8] {
   order.flat_map(row => if @rows.get(row) is some(cells) { @line(cells) } else { [] })
 }
 
+// Whether a CSV reader finds in this text the header and then these rows, and nothing else.
+pub spec fn Sheet.is_reordered_in(self, text: [u8], order: [Int]) -> Bool {
+  csv.has_same_cells([@header] + @rows_in(order), cells_in(text, @separator))
+}
+
+spec fn Sheet.rows_in(self, order: [Int]) -> [List<Text>] {
+  order.map(row => @rows.get(row) else [])
+}
+
 pub fn Sheet.text_in_order(self, order: [Int]) -> Text {
   // No caller can lose or repeat a row, and each row is written from the cells that were read.
   proved require is_permutation(order, range_list(0, @values.size))
   claim result == @first_line() + @lines(order)
+  claim @is_reordered_in(result, order) by { text_reads_back(self, order) }
 
   var text = ""
   if @has_byte_order_mark { text.add(byte_order_mark) }
