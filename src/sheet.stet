@@ -64,13 +64,30 @@ pub spec fn Sheet.is_read_from(self, text: [u8]) -> Bool {
     and @has_byte_order_mark == text.starts_with(byte_order_mark)
 }
 
+spec fn is_measurement(cell: Str) -> Bool {
+  cell.trim().to_float() is some(value) and value.abs() <= 1e100
+}
+
+// A header and at least one row, all of one width, with a label and at least one measurement.
+spec fn is_heat_map(table: [List<Text>]) -> Bool {
+  table.size >= 2 and table[0].size >= 2 and every at in 1..table.size {
+    table[at].size == table[0].size
+      and every column in 1..table[at].size { is_measurement(table[at][column]) }
+  }
+}
+
 pub fn Sheet.parse(text: Str) -> Sheet {
+  claim if csv.rows(text, csv.guess_separator(text)) returns table and is_heat_map(table) {
+    succeeds
+  }
+
   claim if succeeds {
     result.is_read_from(text) and result.separator == csv.guess_separator(text)
   }
 
   separator = csv.guess_separator(text)
   var reader = csv.reader(text, separator)
+  spec limit = reader.max_cells
   if not next_row(edit reader) { fail Problem.no_rows }
   header = reader.row
   if header.size < 2 { fail Problem.no_measurements }
@@ -80,6 +97,11 @@ pub fn Sheet.parse(text: Str) -> Sheet {
     spec whole = cells_in(text, separator)
 
     invariant reader.separator_byte() == separator and not reader.is_exact()
+    invariant not reader.has_failed() and reader.names.size == 0 and reader.max_cells == limit
+    invariant if csv.is_table(csv.without_bom(text, true), separator, limit) {
+      csv.is_table(reader.remaining(), separator, limit)
+    }
+
     invariant rows.size == values.size and rows.size < whole.size
     invariant csv.has_same_cells([header] + rows, whole[..rows.size + 1])
     invariant whole[rows.size + 1..] == csv.table_of(reader.remaining(), separator)
@@ -107,6 +129,7 @@ fn next_row(edit reader: csv.Reader) -> Bool {
 fn measurements(cells: [Text], line: Size) -> List<F64> {
   proved require cells.size > 0
   claim if succeeds { are_read_from(result, cells) }
+  claim succeeds == every at in 1..cells.size { is_measurement(cells[at]) }
 
   var values = List<F64>()
   for at in 1..cells.size {
