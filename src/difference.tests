@@ -10,6 +10,23 @@ test "tiny measurements, such as p-values, still differ" {
   }
 }
 
+test "the difference covers every column, and is the same both ways" (
+  pairs: List<(i16, i16)>,
+  repeats: u8,
+) {
+  // The repeats take a row past the width of the sum's vectors.
+  columns = List.filled(1 + repeats % 8, pairs).flat_map(some_pairs => some_pairs)
+  first = columns.map(((a, _)) => F64(a))
+  second = columns.map(((_, b)) => F64(b))
+  expect between(first, second) == F64(columns.sum(((a, b)) => (Int(a) - b).pow(2))).sqrt()
+  expect between(first.map(a => a / 7.0), second) == between(second, first.map(a => a / 7.0))
+}
+
+test "a small difference isn't lost beside a large one" {
+  values: List<List<F64>> = [[-1e16], [0.0], [1.0]]
+  expect score(values, [0, 1, 2, 1]) == 1e16 + 2.0
+}
+
 test "a score adds up the differences between neighbors" {
   values: List<List<F64>> = [[0.0], [10.0], [1.0]]
   expect score(values, [0, 1, 2]) == 19.0
