@@ -21,6 +21,8 @@ type Search {
 // The places of the rows that a cluster will begin and end with.
 data Ends { first: Int, last: Int }
 
+fn Ends.is_flipped(self) -> Bool { @first > @last }
+
 // Returns a flag for each join. The root's is never set, since an order ties with its mirror image.
 pub fn best_flips(tree: Tree, values: [List<F64>]) -> List<Bool> {
   require values.size == tree.row_count()
@@ -60,26 +62,35 @@ fn Search.extend_through(self, node: Int, take leaving: Grid) -> Grid {
 }
 
 fn Search.trace_back(self) -> List<Bool> {
-  var flips = List.filled(@tree.joins.size, false)
-  var pending: List<(Int, Ends)> = [(@tree.root(), @best_ends())]
-  while pending.pop() is some((node, ends)) {
-    join = @tree.join_at(node) else continue
-    is_flipped = ends.first > ends.last
-    flips[node - @tree.row_count()] = is_flipped
-
-    (top, bottom) = if is_flipped { (join.lower, join.upper) } else { (join.upper, join.lower) }
-    (above, below) = cheapest_pair(
-      @exits(top, ends.first),
-      @exits(bottom, ends.last),
-      (above, below) => @score(top, ends.first, above)
-        + @step(above, below)
-        + @score(bottom, below, ends.last),
-    )
-    pending.push((top, Ends { first: ends.first, last: above }))
-    pending.push((bottom, Ends { first: below, last: ends.last }))
+  var ends = List.filled(@spans.size, @best_ends())
+  for at, join in reverse @tree.joins {
+    (upper, lower) = @branch_ends(join, ends[@tree.row_count() + at])
+    ends[join.upper] = upper
+    ends[join.lower] = lower
   }
 
-  flips
+  ends[@tree.row_count()..].map(each => each.is_flipped())
+}
+
+// The ends for the upper and the lower branch that give a cluster with these ends its least score.
+fn Search.branch_ends(self, join: Join, ends: Ends) -> (Ends, Ends) {
+  upper_end = min(ends.first, ends.last)
+  lower_end = max(ends.first, ends.last)
+
+  // This adds in the same order as `scores_of`, even if the cluster is flipped, so it rounds alike.
+  (upper_exit, lower_exit) = cheapest_pair(
+    @exits(join.upper, upper_end),
+    @exits(join.lower, lower_end),
+    (upper_exit, lower_exit) => @score(join.upper, upper_end, upper_exit)
+      + @step(upper_exit, lower_exit)
+      + @score(join.lower, lower_exit, lower_end),
+  )
+
+  if ends.is_flipped() {
+    (Ends { first: upper_exit, last: upper_end }, Ends { first: lower_end, last: lower_exit })
+  } else {
+    (Ends { first: upper_end, last: upper_exit }, Ends { first: lower_exit, last: lower_end })
+  }
 }
 
 fn Search.best_ends(self) -> Ends {

@@ -34,6 +34,14 @@ fn plain_score(values: [List<F64>], order: [Int]) -> F64 {
   total
 }
 
+fn random_values(count: Int, has_ties: Bool, edit rng: random.Rng) -> List<List<F64>> {
+  List.filled_by(count, _ => List.filled_by(3, _ => if has_ties {
+    F64(rng.below(2))
+  } else {
+    rng.float()
+  }))
+}
+
 fn best_order(tree: Tree, values: [List<F64>]) -> List<Int> {
   tree.flipped(best_flips(tree, values)).order()
 }
@@ -47,11 +55,7 @@ test "similar rows from two clusters are brought together" {
 test "no flips give a lower score" (picks: Picks, has_ties: Bool, seed: u32) {
   tree = picked_tree(picks)
   var rng = random.new(seed)
-  values = List.filled_by(tree.row_count(), _ => List.filled_by(3, _ => if has_ties {
-    F64(rng.below(2))
-  } else {
-    rng.float()
-  }))
+  values = random_values(tree.row_count(), has_ties, edit rng)
 
   found = plain_score(values, best_order(tree, values))
   for order in all_orders(tree.joins, tree.root()) {
@@ -68,4 +72,36 @@ test "a larger tree that was scrambled is put back in order" (seed: u32) {
   for place, row in hidden { values[row] = [F64(place * place)] }
 
   expect best_order(tree, values) == hidden
+}
+
+// For each pair of rows that a cluster can begin and end with, the least score. This tries every
+// pair of its branches' ends, and shares no code with the search.
+fn least_by_ends(joins: [Join], values: [List<F64>], node: Int) -> Map<(Int, Int), F64> {
+  if node <= joins.size { return Map.of_pairs([((node, node), 0.0)]) }
+
+  join = joins[node - joins.size - 1]
+  uppers = least_by_ends(joins, values, join.upper)
+  lowers = least_by_ends(joins, values, join.lower)
+  var least = Map<(Int, Int), F64>()
+  for (first, above), upper in uppers {
+    for (below, last), lower in lowers {
+      total = upper + plain_score(values, [above, below]) + lower
+      if total < (least.get((first, last)) else F64.infinity()) {
+        least[(first, last)] = total
+        least[(last, first)] = total
+      }
+    }
+  }
+
+  least
+}
+
+// Forty rows are enough for a grid to have several bands.
+test "a larger tree gets the score that a plain search finds" (has_ties: Bool, seed: u32) {
+  var rng = random.new(seed)
+  tree = picked_tree(List.filled_by(39, _ => (u8(rng.below(256)), u8(rng.below(256)))))
+  values = random_values(40, has_ties, edit rng)
+  least = least_by_ends(tree.joins, values, tree.root()).values().min_by(total => total)
+    else panic("a tree has an order")
+  expect (plain_score(values, best_order(tree, values)) - least).abs() <= 1e-12
 }
