@@ -20,17 +20,23 @@ pub spec fn Grid.cell(self, row: Int, column: Int) -> F64 {
   @cells.get(row * @width + column) else 0.0
 }
 
+// Whether the call returns, and with this cost.
+spec fn gives(cell: pure fn(Int, Int) -> Cost, row: Int, column: Int, cost: F64) -> Bool {
+  if cell(row, column) returns given { return identical(given, cost) }
+  false
+}
+
 pub fn Grid.filled_by(height: Size, width: Size, cell: pure fn(Int, Int) -> Cost) -> Grid {
   claim result.height == height and result.width == width
   claim every row in 0..height {
-    every column in 0..width { identical(result.cell(row, column), cell(row, column)) }
+    every column in 0..width { gives(cell, row, column, result.cell(row, column)) }
   }
 
   var cells = List.filled(height * width, 0.0)
   cells.parallel_chunks(band_height * width, (start, edit band) => {
     invariant cells.size == height * width
     invariant every at in 0..min(start, cells.size) {
-      identical(cells[at], cell(at / width, at % width))
+      gives(cell, at / width, at % width, cells[at])
     }
 
     invariant every cost in cells { cost >= 0.0 }
@@ -38,7 +44,7 @@ pub fn Grid.filled_by(height: Size, width: Size, cell: pure fn(Int, Int) -> Cost
     proof band_indexes(start, band.size, height, width)
     fill_band(start / width, width, edit band, cell)
     prove every at in start..start + band.size {
-      identical(band[at - start], cell(at / width, at % width))
+      gives(cell, at / width, at % width, band[at - start])
     }
   })
 
@@ -50,20 +56,20 @@ pub fn Grid.filled_by(height: Size, width: Size, cell: pure fn(Int, Int) -> Cost
 fn fill_band(top: Int, width: Size, edit band: [F64], cell: pure fn(Int, Int) -> Cost) {
   proved require width > 0, band.size % width == 0
   claim every at, cost in band {
-    cost >= 0.0 and identical(cost, cell(top + at / width, at % width))
+    cost >= 0.0 and gives(cell, top + at / width, at % width, cost)
   }
 
   for column in 0..width {
     invariant every at, cost in band {
       if at % width < column {
-        cost >= 0.0 and identical(cost, cell(top + at / width, at % width))
+        cost >= 0.0 and gives(cell, top + at / width, at % width, cost)
       }
     }
 
     for row in 0..band.size / width {
       invariant every at, cost in band {
         if at % width < column or (at % width == column and at / width < row) {
-          cost >= 0.0 and identical(cost, cell(top + at / width, at % width))
+          cost >= 0.0 and gives(cell, top + at / width, at % width, cost)
         }
       }
 

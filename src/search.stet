@@ -4,7 +4,9 @@
 // However a cluster is flipped, one of its two end rows comes from each branch. Going up the tree,
 // the search finds each cluster's least score for each such pair of ends. Coming down, it picks the
 // pairs. Rows are named by their *places* in the unflipped order, so that a cluster is a range.
-import ./difference
+part proofs/search_tables
+
+import ./difference { Distance }
 import ./grid { Grid }
 import ./tree { Join, Span, Tree }
 
@@ -28,15 +30,34 @@ pub fn best_flips(tree: Tree, values: [List<F64>]) -> List<Bool> {
   require values.size == tree.row_count()
 
   if tree.joins.is_empty() { return [] }
+  Search.solved(tree, values).trace_back()
+}
+
+fn Search.solved(tree: Tree, values: [List<F64>]) -> Search {
+  proved require values.size == tree.row_count()
+  claim identical(result.tree, tree) and result.is_solved_up_to(tree.joins.size)
+
   rows = tree.order().map(row => values[row])
   var search = Search { tree, spans: tree.spans(), rows, scores: [] }
-  for join in tree.joins { search.scores.push(search.scores_of(join)) }
-  search.trace_back()
+  spec start = search
+  for at, join in tree.joins {
+    invariant search.has_inputs_of(start)
+    invariant search.is_solved_up_to(at)
+
+    spec earlier = search
+    search.scores.push(search.scores_of(join))
+    proof one_more_solved(earlier, search, at)
+  }
+
+  search
 }
 
 // Starts with the steps from each upper row to each lower row, and extends them back through the
 // upper branch and on through the lower one.
 fn Search.scores_of(self, join: Join) -> Grid {
+  proved require @is_ready_for(join.upper) and @is_ready_for(join.lower)
+  claim @is_table_for(join, result)
+
   upper = @spans[join.upper]
   lower = @spans[join.lower]
   steps = Grid.filled_by(
@@ -45,19 +66,51 @@ fn Search.scores_of(self, join: Join) -> Grid {
     (row, column) => @step(upper.start + row, lower.start + column),
   )
 
+  spec direct = steps
   through_upper = @extend_through(join.upper, steps).transposed()
-  @extend_through(join.lower, through_upper).transposed()
+  spec halfway = through_upper
+  table = @extend_through(join.lower, through_upper).transposed()
+  proof extensions_make_table(self, join, direct, halfway, table)
+  table
 }
 
 // `leaving` has a row of costs for leaving the cluster at each of its places. The result has a row
 // for entering at each place, crossing the whole cluster and then leaving, in the cheapest way.
 fn Search.extend_through(self, node: Int, take leaving: Grid) -> Grid {
+  proved require @is_ready_for(node) and leaving.height == @spans[node].size()
+  claim @is_extension(node, old leaving, result)
+
   if node < @tree.row_count() { return leaving }
 
   crossing = @scores[node - @tree.row_count()]
   middle = crossing.height
   from_upper = crossing.min_plus(leaving.rows(middle, leaving.height))
   from_lower = crossing.transposed().min_plus(leaving.rows(0, middle))
+  proof {
+    join = @tree.joins[node - @tree.row_count()]
+    (upper, lower) = (@spans[join.upper], @spans[join.lower])
+    product_is_least(
+      self,
+      node,
+      upper,
+      lower,
+      leaving,
+      crossing,
+      leaving.rows(middle, leaving.height),
+      from_upper,
+    )
+    product_is_least(
+      self,
+      node,
+      lower,
+      upper,
+      leaving,
+      crossing.transposed(),
+      leaving.rows(0, middle),
+      from_lower,
+    )
+  }
+
   from_upper.above(from_lower)
 }
 
@@ -118,7 +171,11 @@ fn Search.score(self, node: Int, one_end: Int, other_end: Int) -> F64 {
   )
 }
 
-fn Search.step(self, from: Int, to: Int) -> F64 { difference.between(@rows[from], @rows[to]) }
+fn Search.step(self, from: Int, to: Int) -> Distance {
+  claim identical(result, @gap(from, to))
+
+  difference.between(@rows[from], @rows[to])
+}
 
 fn cheapest_pair(firsts: Span, seconds: Span, cost: fn(Int, Int) -> F64) -> (Int, Int) {
   var best = (firsts.start, seconds.start), least = F64.infinity()

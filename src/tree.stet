@@ -104,6 +104,7 @@ pub spec fn Tree.place_of(self, row: Int) -> Int {
 pub data Span { start: Int, end: Int }
 
 pub fn Span.size(self) -> Int { @end - @start }
+pub spec fn Span.has(self, place: Int) -> Bool { @start <= place < @end }
 
 // Whether the span of the order holds just this node's rows.
 pub spec fn Tree.fills(self, node: Int, span: Span) -> Bool {
