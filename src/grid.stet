@@ -86,6 +86,24 @@ pub fn Grid.at(self, row: Int, column: Int) -> F64 {
   @cells[row * @width + column]
 }
 
+// The row and column of the least cost. Of equal ones, it's the first.
+pub fn Grid.cheapest_cell(self) -> (Int, Int) {
+  claim 0 <= result.0 < @height and 0 <= result.1 < @width
+  claim every row in 0..@height {
+    every column in 0..@width { @cell(result.0, result.1) <= @cell(row, column) }
+  }
+
+  var best = 0
+  for at, cost in @cells {
+    invariant 0 <= best < @cells.size and every earlier in 0..at { @cells[best] <= @cells[earlier] }
+
+    if cost < @cells[best] { best = at }
+  }
+
+  proof cells_by_index(self)
+  (best / @width, best % @width)
+}
+
 pub fn Grid.transposed(self) -> Grid {
   claim result.height == @width and result.width == @height
   claim every row in 0..@width {

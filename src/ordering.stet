@@ -15,7 +15,7 @@ pub fn improve(old_tree: Tree, values: [List<F64>]) -> Ordering {
   claim identical(result.new_score, score(values, result.tree.order()))
 
   old_score = score(values, old_tree.order())
-  best_tree = old_tree.flipped(search.best_flips(old_tree, values))
+  best_tree = search.best_tree(old_tree, values)
   best_score = score(values, best_tree.order())
 
   // The search rounds at each addition, so in a near tie its choice may be worse by a hair.

@@ -4,11 +4,11 @@
 // However a cluster is flipped, one of its two end rows comes from each branch. Going up the tree,
 // the search finds each cluster's least score for each such pair of ends. Coming down, it picks the
 // pairs. Rows are named by their *places* in the unflipped order, so that a cluster is a range.
-part proofs/search_tables
+part proofs/search_tables, proofs/search_flips
 
 import ./difference { Distance }
 import ./grid { Grid }
-import ./tree { Join, Span, Tree }
+import ./tree { Join, Span, Tree, branches_differ, parent }
 
 type Search {
   tree: Tree,
@@ -25,21 +25,57 @@ data Ends { first: Int, last: Int }
 
 fn Ends.is_flipped(self) -> Bool { @first > @last }
 
-// Returns a flag for each join. The root's is never set, since an order ties with its mirror image.
-pub fn best_flips(tree: Tree, values: [List<F64>]) -> List<Bool> {
-  require values.size == tree.row_count()
+// The sum of the differences between a cluster's neighboring rows, in a flipped copy of the tree.
+// It has the terms of `difference.score`, but adds them up branch by branch, rounding each time.
+pub spec fn cost(values: [List<F64>], tree: Tree, flipped: Tree, node: Int) -> F64 {
+  require flipped.is_flip_of(tree)
+  decreases node
+  claim result >= 0.0
 
-  if tree.joins.is_empty() { return [] }
-  Search.solved(tree, values).trace_back()
+  at = node - tree.row_count()
+  Join { upper, lower, .. } = tree.joins.get(at) else return 0.0
+  where_they_meet = if flipped.joins[at].upper == upper {
+    difference.between_rows(values, flipped.bottom_row(upper), flipped.top_row(lower))
+  } else {
+    difference.between_rows(values, flipped.top_row(upper), flipped.bottom_row(lower))
+  }
+
+  cost(values, tree, flipped, upper) + where_they_meet + cost(values, tree, flipped, lower)
+}
+
+// Whether `best` is a way of flipping the tree, and no other way costs less.
+pub spec fn is_best(values: [List<F64>], tree: Tree, best: Tree) -> Bool {
+  best.is_flip_of(tree) and every other: Tree {
+    if other.is_flip_of(tree) {
+      cost(values, tree, best, tree.root()) <= cost(values, tree, other, tree.root())
+    }
+  }
+}
+
+pub fn best_tree(tree: Tree, values: [List<F64>]) -> Tree {
+  require values.size == tree.row_count()
+  claim is_best(values, tree, result) and result.has_clusters_of(tree)
+
+  // An order ties with its mirror image, so the root is never flipped.
+  claim result.joins.last()?.upper == tree.joins.last()?.upper
+
+  if tree.joins.is_empty() { return tree }
+  search = Search.solved(tree, values)
+  ends = search.trace_back()
+  best = tree.flipped(ends[tree.row_count()..].map(each => each.is_flipped()))
+  proof traced_is_best(search, values, ends, best)
+  best
 }
 
 fn Search.solved(tree: Tree, values: [List<F64>]) -> Search {
   proved require values.size == tree.row_count()
   claim identical(result.tree, tree) and result.is_solved_up_to(tree.joins.size)
+  claim result.has_rows_of(values)
 
   rows = tree.order().map(row => values[row])
   var search = Search { tree, spans: tree.spans(), rows, scores: [] }
   spec start = search
+  prove search.has_rows_of(values)
   for at, join in tree.joins {
     invariant search.has_inputs_of(start)
     invariant search.is_solved_up_to(at)
@@ -114,30 +150,66 @@ fn Search.extend_through(self, node: Int, take leaving: Grid) -> Grid {
   from_upper.above(from_lower)
 }
 
-fn Search.trace_back(self) -> List<Bool> {
+// Chooses each node's ends, from the root down.
+fn Search.trace_back(self) -> List<Ends> {
+  proved require @is_solved()
+  claim result.size == @spans.size and @are_best_ends(result[@tree.root()])
+  claim every at in 0..@tree.joins.size { @is_traced(result, at) }
+
   var ends = List.filled(@spans.size, @best_ends())
   for at, join in reverse @tree.joins {
-    (upper, lower) = @branch_ends(join, ends[@tree.row_count() + at])
+    invariant ends.size == @spans.size and @are_best_ends(ends[@tree.root()])
+    invariant every done in at..@tree.joins.size { @is_traced(ends, done) }
+
+    proof parent_is_traced(self, ends, at)
+    (upper, lower) = @branch_ends(at, ends[@tree.row_count() + at])
+    spec before = ends
     ends[join.upper] = upper
     ends[join.lower] = lower
+    proof later_joins_stay_traced(self, before, ends, at)
   }
 
-  ends[@tree.row_count()..].map(each => each.is_flipped())
+  ends
 }
 
 // The ends for the upper and the lower branch that give a cluster with these ends its least score.
-fn Search.branch_ends(self, join: Join, ends: Ends) -> (Ends, Ends) {
+fn Search.branch_ends(self, at: Int, ends: Ends) -> (Ends, Ends) {
+  proved require @is_solved() and 0 <= at < @tree.joins.size
+  proved require @are_ends(@tree.row_count() + at, ends.first, ends.last)
+  claim @are_branch_ends(at, ends, result.0, result.1)
+
+  join = @tree.joins[at]
+  proof table_has_least_route(self, at, ends.first, ends.last)
   upper_end = min(ends.first, ends.last)
   lower_end = max(ends.first, ends.last)
 
+  upper_exits = @exits(join.upper, upper_end)
+  lower_exits = @exits(join.lower, lower_end)
+
   // This adds in the same order as `scores_of`, even if the cluster is flipped, so it rounds alike.
-  (upper_exit, lower_exit) = cheapest_pair(
-    @exits(join.upper, upper_end),
-    @exits(join.lower, lower_end),
-    (upper_exit, lower_exit) => @score(join.upper, upper_end, upper_exit)
-      + @step(upper_exit, lower_exit)
-      + @score(join.lower, lower_exit, lower_end),
-  )
+  routes = Grid.filled_by(upper_exits.size(), lower_exits.size(), (row, column) => {
+    (above, below) = (upper_exits.start + row, lower_exits.start + column)
+    @score(join.upper, upper_end, above)
+      + @step(above, below)
+      + @score(join.lower, below, lower_end)
+  })
+
+  (best_row, best_column) = routes.cheapest_cell()
+  (upper_exit, lower_exit) = (upper_exits.start + best_row, lower_exits.start + best_column)
+  prove every above in upper_exits.start..upper_exits.end {
+    every below in lower_exits.start..lower_exits.end {
+      @route(join, upper_end, upper_exit, lower_exit, lower_end)
+        <= @route(join, upper_end, above, below, lower_end)
+    }
+  } by {
+    prove identical(
+      routes.cell(above - upper_exits.start, below - lower_exits.start),
+      @route(join, upper_end, above, below, lower_end),
+    )
+  }
+
+  prove @route(join, upper_end, upper_exit, lower_exit, lower_end)
+    <= @least(@tree.row_count() + at, ends.first, ends.last)
 
   if ends.is_flipped() {
     (Ends { first: upper_exit, last: upper_end }, Ends { first: lower_end, last: lower_exit })
@@ -147,23 +219,30 @@ fn Search.branch_ends(self, join: Join, ends: Ends) -> (Ends, Ends) {
 }
 
 fn Search.best_ends(self) -> Ends {
+  proved require @is_solved()
+  claim @are_best_ends(result)
+
   root = @tree.join_at(@tree.root()) else panic("a tree of one row isn't searched")
-  (first, last) = cheapest_pair(
-    @spans[root.upper],
-    @spans[root.lower],
-    (first, last) => @score(@tree.root(), first, last),
-  )
-  Ends { first, last }
+  (row, column) = @scores[@tree.joins.size - 1].cheapest_cell()
+  Ends { first: @spans[root.upper].start + row, last: @spans[root.lower].start + column }
 }
 
 // The places where a cluster can end if its other end is at `entry`.
 fn Search.exits(self, node: Int, entry: Int) -> Span {
+  proved require @tree.is_split_by(@spans) and 0 <= node <= @tree.root() and @span(node).has(entry)
+  claim result.start < result.end
+    and @span(node).start <= result.start
+    and result.end <= @span(node).end
+  claim every exit: Int { result.has(exit) == @are_ends(node, entry, exit) }
+
   join = @tree.join_at(node) else return @spans[node]
   if entry < @spans[join.upper].end { @spans[join.lower] } else { @spans[join.upper] }
 }
 
 // A cluster's least score with these two ends, in either direction.
 fn Search.score(self, node: Int, one_end: Int, other_end: Int) -> F64 {
+  claim identical(result, @least(node, one_end, other_end))
+
   join = @tree.join_at(node) else return 0.0
   @scores[node - @tree.row_count()].at(
     min(one_end, other_end) - @spans[join.upper].start,
@@ -175,16 +254,4 @@ fn Search.step(self, from: Int, to: Int) -> Distance {
   claim identical(result, @gap(from, to))
 
   difference.between(@rows[from], @rows[to])
-}
-
-fn cheapest_pair(firsts: Span, seconds: Span, cost: fn(Int, Int) -> F64) -> (Int, Int) {
-  var best = (firsts.start, seconds.start), least = F64.infinity()
-  for first in firsts.start..firsts.end {
-    for second in seconds.start..seconds.end {
-      candidate = cost(first, second)
-      if candidate < least { (best, least) = ((first, second), candidate) }
-    }
-  }
-
-  best
 }

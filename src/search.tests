@@ -42,14 +42,12 @@ fn random_values(count: Int, has_ties: Bool, edit rng: random.Rng) -> List<List<
   }))
 }
 
-fn best_order(tree: Tree, values: [List<F64>]) -> List<Int> {
-  tree.flipped(best_flips(tree, values)).order()
-}
+fn best_order(tree: Tree, values: [List<F64>]) -> List<Int> { best_tree(tree, values).order() }
 
 test "similar rows from two clusters are brought together" {
   tree = tree_with([(0, 1), (2, 3), (4, 5)]) else panic("that's a tree")
-  expect best_flips(tree, [[1.0], [0.0], [9.0], [8.0]]) == [true, true, false]
-  expect best_flips(tree, [[0.0], [1.0], [8.0], [9.0]]) == [false, false, false]
+  expect best_tree(tree, [[1.0], [0.0], [9.0], [8.0]]) == tree.flipped([true, true, false])
+  expect best_tree(tree, [[0.0], [1.0], [8.0], [9.0]]) == tree
 }
 
 test "no flips give a lower score" (picks: Picks, has_ties: Bool, seed: u32) {

@@ -93,6 +93,9 @@ pub fn Tree.order(self) -> List<Int> {
   order
 }
 
+pub spec fn Tree.top_row(self, node: Int) -> Int { rows_under(@joins, node).first() else 0 }
+pub spec fn Tree.bottom_row(self, node: Int) -> Int { rows_under(@joins, node).last() else 0 }
+
 // How many rows are above this one.
 pub spec fn Tree.place_of(self, row: Int) -> Int {
   claim 0 <= result <= @row_count() by { root_has_every_row(self) }
@@ -178,10 +181,23 @@ pub spec fn Tree.has_clusters_of(self, other: Tree) -> Bool {
     })
 }
 
+// Whether each join has the same two branches in both trees, either way up.
+pub spec fn Tree.is_flip_of(self, other: Tree) -> Bool { differ_by_flips(@joins, other.joins) }
+
+spec fn differ_by_flips(a: [Join], b: [Join]) -> Bool {
+  a.size == b.size and every at, join in a {
+    (join.upper == b[at].upper and join.lower == b[at].lower)
+      or (join.upper == b[at].lower and join.lower == b[at].upper)
+  }
+}
+
 // Swaps the two branches of each join whose flag is set.
 pub fn Tree.flipped(self, flips: [Bool]) -> Tree {
   require flips.size == @joins.size
-  claim result.has_clusters_of(self)
+  claim result.has_clusters_of(self) and result.is_flip_of(self)
+  claim every at, join in result.joins { (join.upper != @joins[at].upper) == flips[at] } by {
+    branches_differ(self, at)
+  }
 
   joins =
     List.filled_by(@joins.size, at => if flips[at] { @joins[at].flipped() } else { @joins[at] })

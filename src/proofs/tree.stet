@@ -70,9 +70,43 @@ pub proof fn Tree.row_fills_its_place(self, row: Int, span: Span) {
   prove rows_under(@joins, @root())[span.start] == row
 }
 
+proof fn has_rows(tree: Tree, node: Int) {
+  require 0 <= node <= tree.root()
+  decreases node
+  claim rows_under(tree.joins, node).size > 0
+  claim every row in rows_under(tree.joins, node) { 0 <= row < tree.row_count() }
+
+  if tree.joins.get(node - tree.row_count()) is some(join) {
+    has_rows(tree, join.upper)
+    has_rows(tree, join.lower)
+  }
+}
+
+pub proof fn Tree.ends_come_from_branches(self, node: Int) {
+  require 0 <= node <= @root()
+  claim 0 <= @top_row(node) < @row_count() and 0 <= @bottom_row(node) < @row_count()
+  claim if @joins.get(node - @row_count()) is some(join) {
+    @top_row(node) == @top_row(join.upper) and @bottom_row(node) == @bottom_row(join.lower)
+  } else {
+    @top_row(node) == node and @bottom_row(node) == node
+  }
+
+  has_rows(self, node)
+  if @joins.get(node - @row_count()) is some(join) {
+    has_rows(self, join.upper)
+    has_rows(self, join.lower)
+  }
+}
+
 // The index of the join that has this node as a branch, or `joins.size` if there's none.
-spec fn parent(joins: [Join], node: Int) -> Int {
+pub spec fn parent(joins: [Join], node: Int) -> Int {
   joins.find_where(join => join.upper == node or join.lower == node) else joins.size
+}
+
+pub proof fn Tree.has_parent(self, node: Int) {
+  require 0 <= node < @root()
+  claim @joins.get(parent(@joins, node)) is some(join)
+    and (join.upper == node or join.lower == node)
 }
 
 // No node is a branch twice.
@@ -97,13 +131,6 @@ proof fn branches_by_index(joins: [Join]) {
   claim branches(joins).size == 2 * joins.size
   claim every at, join in joins {
     branches(joins)[2 * at] == join.upper and branches(joins)[2 * at + 1] == join.lower
-  }
-}
-
-spec fn differ_by_flips(a: [Join], b: [Join]) -> Bool {
-  a.size == b.size and every at, join in a {
-    (join.upper == b[at].upper and join.lower == b[at].lower)
-      or (join.upper == b[at].lower and join.lower == b[at].upper)
   }
 }
 
