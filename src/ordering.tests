@@ -20,3 +20,16 @@ test "rows that are all equally far apart keep the old order" (picks: List<(u8, 
     List.filled_by(count, row => List.filled_by(count, at => if at == row { 0.1 } else { 0.0 }))
   expect improve(tree, values).tree == tree
 }
+
+test "a gain that's small beside the score is still taken" {
+  tree = tree_with([(0, 1), (2, 3), (4, 5)]) else panic("that's a tree")
+  ordering = improve(tree, [[1.0], [0.0], [1e14], [1e14 + 1.0]])
+  expect ordering.tree.order() == [1, 0, 2, 3]
+  expect ordering.old_score == 1e14 + 2.0 and ordering.new_score == 1e14 + 1.0
+}
+
+test "the largest and smallest measurements are ordered like any others" {
+  tree = tree_with([(0, 1), (2, 3), (4, 5)]) else panic("that's a tree")
+  unit = each(1e99, 1e-200, 5e-324)
+  expect improve(tree, [[unit], [0.0], [9.0 * unit], [8.0 * unit]]).tree.order() == [1, 0, 3, 2]
+}
