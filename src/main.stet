@@ -4,6 +4,7 @@
 // rows side by side, and saves the table, the tree's coordinates and both scores.
 import cli
 import error
+import file_trees
 import io
 import system
 import ./old_module
@@ -19,6 +20,17 @@ data Options {
 
 Options is cli.Cli { input as "TABLE", out as "OUT" }
 
+// No file is overwritten: all that's ever written is a folder whose name must be free.
+claim never uses files except [
+  files.read,
+  file_trees.save_tree_with,
+  file_trees.TreeWriter.add_file,
+]
+
+claim before file_trees.save_tree_with(_, options, _) {
+  not options.replace_target and not options.allow_empty_target
+}
+
 data Failure { message: Text }
 
 fn read_sheet(file: cli.File) -> Sheet {
@@ -31,6 +43,21 @@ fn save_failure(out: cli.File, cause: error.Error) -> Failure {
 }
 
 fn run(options: Options) {
+  // What's saved is the file that was read, with Python's tree of its values, improved.
+  claim before results.save(folder, input, best) {
+    folder == options.out.path()
+      and (any io.read_text(path, _) returned text {
+        path == options.input.path() and input.is_read_from(text)
+      })
+      and any old_module.tree_of(rows) returned old_tree {
+        identical(rows, input.values) and identical(best, ordering.improve(old_tree, input.values))
+      }
+  }
+
+  claim if succeeds {
+    any results.save(_, _, best) returned _ { io.printed() == results.summary(best) }
+  }
+
   input = read_sheet(options.input)
   results.check_can_save(options.out.path()) catch e { fail save_failure(options.out, e) }
 

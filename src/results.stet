@@ -25,14 +25,26 @@ fn rounded(score: F64) -> Text { printf.format_double(score, 'g', 8) }
 pub fn save(folder: Path, input: Sheet, ordering: Ordering) {
   proved require ordering.tree.row_count() == input.values.size
 
+  // The three files all describe this table in this order.
+  claim before add_text(_, name, text) {
+    match name {
+      "tree.csv" => text == drawing.as_csv(ordering.tree)
+      "scores.txt" => text == summary(ordering)
+      else => input.is_reordered_in(text, ordering.tree.order())
+    }
+  }
+
+  claim never uses file_trees.TreeWriter.add_file except [add_text]
+
   file_trees.save_tree_with(folder, folder_options(), (edit writer) => {
-    writer.add_file(
-      "table.{input.extension()}",
-      add => add(input.text_in_order(ordering.tree.order())),
-    )
-    writer.add_file("tree.csv", add => add(drawing.as_csv(ordering.tree)))
-    writer.add_file("scores.txt", add => add(summary(ordering)))
+    add_text(edit writer, "table.{input.extension()}", input.text_in_order(ordering.tree.order()))
+    add_text(edit writer, "tree.csv", drawing.as_csv(ordering.tree))
+    add_text(edit writer, "scores.txt", summary(ordering))
   })
+}
+
+fn add_text(edit writer: file_trees.TreeWriter, name: Str, text: Str) {
+  writer.add_file(name, add => add(text))
 }
 
 data Rehearsal {}
