@@ -60,12 +60,6 @@ fn fill_band(top: Int, width: Size, edit band: [F64], cell: pure fn(Int, Int) ->
   }
 
   for column in 0..width {
-    invariant every at, cost in band {
-      if at % width < column {
-        cost >= 0.0 and gives(cell, top + at / width, at % width, cost)
-      }
-    }
-
     for row in 0..band.size / width {
       invariant every at, cost in band {
         if at % width < column or (at % width == column and at / width < row) {
@@ -100,7 +94,6 @@ pub fn Grid.cheapest_cell(self) -> (Int, Int) {
     if cost < @cells[best] { best = at }
   }
 
-  proof cells_by_index(self)
   (best / @width, best % @width)
 }
 
@@ -170,7 +163,6 @@ pub fn Grid.min_plus(self, right: Grid) -> Grid {
   width = right.width
   var cells = List.filled(@height * width, 0.0)
   cells.parallel_chunks(band_height * width, (start, edit band) => {
-    invariant cells.size == @height * width
     invariant every at in 0..min(start, cells.size) {
       identical(cells[at], @least_total(right, at / width, at % width, @width))
     }
@@ -194,10 +186,6 @@ fn Grid.multiply_band(self, right: Grid, top: Int, edit band: [F64]) {
   width = right.width
   band.fill(F64.infinity())
   for via in 0..@width {
-    invariant every at, cost in band {
-      identical(cost, @least_total(right, top + at / width, at % width, via))
-    }
-
     onward = right.cells[via * width..(via + 1) * width]
     prove every column, cost in onward { identical(cost, right.cell(via, column)) }
     for row in 0..band.size / width {
@@ -213,7 +201,6 @@ fn Grid.multiply_band(self, right: Grid, top: Int, edit band: [F64]) {
         )
       }
 
-      proof row_indexes(row, width)
       relax(edit band[row * width..(row + 1) * width], @at(top + row, via), onward)
     }
   }

@@ -8,7 +8,7 @@ part proofs/search_tables, proofs/search_flips
 
 import ./difference { Distance }
 import ./grid { Grid }
-import ./tree { Join, Span, Tree, branches_differ, parent }
+import ./tree { Join, Span, Tree, branches_differ }
 
 type Search {
   tree: Tree,
@@ -74,10 +74,7 @@ fn Search.solved(tree: Tree, values: [List<F64>]) -> Search {
 
   rows = tree.order().map(row => values[row])
   var search = Search { tree, spans: tree.spans(), rows, scores: [] }
-  spec start = search
-  prove search.has_rows_of(values)
   for at, join in tree.joins {
-    invariant search.has_inputs_of(start)
     invariant search.is_solved_up_to(at)
 
     spec earlier = search

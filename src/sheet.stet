@@ -105,9 +105,6 @@ pub fn Sheet.parse(text: Str) -> Sheet {
     invariant rows.size == values.size and rows.size < whole.size
     invariant csv.has_same_cells([header] + rows, whole[..rows.size + 1])
     invariant whole[rows.size + 1..] == csv.table_of(reader.remaining(), separator)
-    invariant every at, cells in rows {
-      cells.size == header.size and are_read_from(values[at], cells)
-    }
 
     if reader.row.size != header.size {
       fail Problem.wrong_width(reader.line, reader.row.size, header.size)

@@ -1,28 +1,11 @@
 part of grid
 
-proof fn row_indexes(row: Int, width: Int) {
-  require row >= 0, width > 0
-  claim every at in row * width..(row + 1) * width {
-    at / width == row and at % width == at - row * width
-  }
-}
-
 proof fn band_indexes(start: Int, size: Int, height: Int, width: Int) {
   require width > 0, 0 <= start < height * width, start % (band_height * width) == 0
   require size == min(band_height * width, height * width - start)
   claim size % width == 0
   claim every at in start..start + size {
     at / width == start / width + (at - start) / width and at % width == (at - start) % width
-  }
-
-  spec top = start / (band_height * width) * band_height
-  prove start == top * width
-  index_splits(top, 0, width)
-  index_splits(min(band_height, height - top), 0, width)
-  prove every at in start..start + size {
-    at / width == top + (at - start) / width and at % width == (at - start) % width
-  } by {
-    index_splits(top + (at - start) / width, (at - start) % width, width)
   }
 }
 

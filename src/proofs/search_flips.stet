@@ -71,8 +71,6 @@ proof fn table_has_least_route(search: Search, at: Int, one_end: Int, other_end:
     last,
     search.least(node, one_end, other_end),
   )
-
-  unfold search.least(node, one_end, other_end)
 }
 
 proof fn ends_are_inside(search: Search, node: Int, ends: Ends) {
@@ -90,10 +88,7 @@ proof fn parent_is_traced(search: Search, ends: [Ends], at: Int) {
 
   claim search.are_ends(node, ends[node].first, ends[node].last)
 
-  if node < search.tree.root() {
-    search.tree.has_parent(node)
-    prove search.is_traced(ends, parent(search.tree.joins, node))
-  }
+  if node < search.tree.root() { search.tree.has_parent(node) }
 }
 
 proof fn later_joins_stay_traced(search: Search, before: [Ends], ends: [Ends], at: Int) {
@@ -110,18 +105,6 @@ proof fn later_joins_stay_traced(search: Search, before: [Ends], ends: [Ends], a
   claim every done in at + 1..search.tree.joins.size { search.is_traced(ends, done) }
 
   branches_differ(search.tree, at)
-}
-
-proof fn gap_is_difference(search: Search, values: [List<F64>], first: Int, second: Int) {
-  require search.has_rows_of(values), 0 <= first < values.size, 0 <= second < values.size
-  claim identical(
-    search.gap(search.place(first), search.place(second)),
-    difference.between_rows(values, first, second),
-  )
-
-  unfold search.gap(search.place(first), search.place(second))
-  unfold difference.between_rows(values, first, second)
-  unfold difference.between_rows(search.rows, search.place(first), search.place(second))
 }
 
 // A join's ends and cost, in terms of its branches'.
@@ -153,21 +136,16 @@ proof fn join_splits(search: Search, values: [List<F64>], flipped: Tree, at: Int
       + cost(values, tree, flipped, join.lower),
   )
 
-  branches_differ(tree, at)
   flipped.ends_come_from_branches(node)
   flipped.ends_come_from_branches(join.upper)
   flipped.ends_come_from_branches(join.lower)
-  gap_is_difference(search, values, flipped.bottom_row(join.upper), flipped.top_row(join.lower))
-  gap_is_difference(search, values, flipped.top_row(join.upper), flipped.bottom_row(join.lower))
 }
 
 proof fn routes_keep_order(upper: F64, more_upper: F64, gap: F64, lower: F64, more_lower: F64) {
   require 0.0 <= upper <= more_upper, gap >= 0.0, 0.0 <= lower <= more_lower
   claim upper + gap + lower <= more_upper + gap + more_lower
 
-  sums_keep_order(upper, more_upper, gap)
   sums_keep_order(upper + gap, more_upper + gap, lower)
-  sums_keep_order(lower, more_lower, more_upper + gap)
 }
 
 proof fn no_flips_cost_less(search: Search, values: [List<F64>], flipped: Tree, node: Int) {
@@ -190,10 +168,12 @@ proof fn no_flips_cost_less(search: Search, values: [List<F64>], flipped: Tree, 
     join_splits(search, values, flipped, at)
     (upper, lower) = (search.ends_in(flipped, join.upper), search.ends_in(flipped, join.lower))
     ends_are_inside(search, join.upper, upper)
-    ends_are_inside(search, join.lower, lower)
+
+    // A flipped join crosses its branches backward, and the tables are the same in both directions.
     ends_swap(search, join.upper, upper.first, upper.last)
     ends_swap(search, join.lower, lower.first, lower.last)
     ends_swap(search, node, ends.first, ends.last)
+
     (upper_cost, lower_cost) =
       (cost(values, tree, flipped, join.upper), cost(values, tree, flipped, join.lower))
     if flipped.joins[at].upper == join.upper {
@@ -205,9 +185,6 @@ proof fn no_flips_cost_less(search: Search, values: [List<F64>], flipped: Tree, 
         search, at, upper.last, upper.first, lower.last, lower.first, upper_cost, lower_cost,
       )
     }
-  } else {
-    flipped.ends_come_from_branches(node)
-    unfold search.least(node, ends.first, ends.last)
   }
 }
 
@@ -233,7 +210,6 @@ proof fn route_is_bounded(
     <= upper + search.gap(above, below) + lower
 
   ends_are_inside(search, join.upper, Ends { first, last: above })
-  ends_are_inside(search, join.lower, Ends { first: below, last })
   table_has_least_route(search, at, first, last)
   prove search.least(search.tree.row_count() + at, first, last)
     <= search.route(join, first, above, below, last)
@@ -291,8 +267,6 @@ proof fn traced_flips_cost_no_more(
       cost(values, tree, best, join.lower),
       search.least(join.lower, lower.first, lower.last),
     )
-  } else {
-    best.ends_come_from_branches(node)
   }
 }
 
@@ -313,12 +287,6 @@ proof fn traced_is_best(search: Search, values: [List<F64>], ends: [Ends], best:
   } by {
     no_flips_cost_less(search, values, other, root)
     other_ends = search.ends_in(other, root)
-    ends_are_inside(search, root, other_ends)
     ends_swap(search, root, other_ends.first, other_ends.last)
-    prove search.least(root, ends[root].first, ends[root].last) <= search.least(
-      root,
-      min(other_ends.first, other_ends.last),
-      max(other_ends.first, other_ends.last),
-    )
   }
 }

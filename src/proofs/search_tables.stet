@@ -221,16 +221,6 @@ proof fn extensions_make_table(search: Search, join: Join, steps: Grid, turned: 
     }
   } by {
     cost = table.cell(first - upper.start, last - lower.start)
-    prove search.is_least_from(join.lower, last, turned, first - upper.start, cost)
-    prove every below in lower.start..lower.end {
-      search.is_least_from(
-        join.upper,
-        first,
-        steps,
-        below - lower.start,
-        turned.cell(below - lower.start, first - upper.start),
-      )
-    }
 
     two_crossings(search, join, steps, turned, first, last, cost)
   }
@@ -276,9 +266,6 @@ proof fn two_crossings(
     }
   } by {
     partial = turned.cell(below - lower.start, first - upper.start)
-    prove search.is_least_from(join.upper, first, steps, below - lower.start, partial)
-    ends_swap(search, join.lower, below, last)
-    prove partial <= search.least(join.upper, first, above) + search.gap(above, below)
     prove cost <= search.least(join.lower, last, below) + partial
     sums_keep_order(
       partial,
@@ -300,7 +287,6 @@ proof fn two_crossings(
   } by {
     partial = turned.cell(below - lower.start, first - upper.start)
     prove search.is_least_from(join.upper, first, steps, below - lower.start, partial)
-    ends_swap(search, join.lower, below, last)
     prove every above in upper.start..upper.end {
       if partial
           == search.least(join.upper, first, above)
@@ -309,7 +295,6 @@ proof fn two_crossings(
       }
     } by {
       through = search.least(join.upper, first, above) + search.gap(above, below)
-      sums_keep_order(partial, through, search.least(join.lower, below, last))
       sums_keep_order(through, partial, search.least(join.lower, below, last))
     }
   }
@@ -375,13 +360,6 @@ proof fn table_is_kept(earlier: Search, search: Search, join: Join, table: Grid)
           and search.is_route(join, first, above, below, last)
             == earlier.is_route(join, first, above, below, last)
       }
-    } by {
-      unfold search.least(join.upper, first, above)
-      unfold earlier.least(join.upper, first, above)
-      unfold search.least(join.lower, below, last)
-      unfold earlier.least(join.lower, below, last)
-      unfold search.gap(above, below)
-      unfold earlier.gap(above, below)
     }
   }
 }

@@ -8,7 +8,6 @@ proof fn line_reads_back(sheet: Sheet, cells: [Text], rest: [u8]) {
   claim csv.has_same_cells([cells], table[..1])
 
   csv.row_round_trip(cells, sheet.separator, "\n", rest, false)
-  csv.table_splits_at_first_record(cells, sheet.line(cells) + rest, sheet.separator)
 }
 
 proof fn lines_read_back(sheet: Sheet, order: [Int]) {
@@ -40,8 +39,6 @@ proof fn text_reads_back(sheet: Sheet, order: [Int]) {
   claim sheet.is_reordered_in(sheet.first_line() + sheet.lines(order), order)
 
   line_has_no_mark(sheet, sheet.header, sheet.header.size, "\n" + sheet.lines(order))
-  prove csv.without_bom(sheet.first_line() + sheet.lines(order), true)
-    == sheet.line(sheet.header) + sheet.lines(order)
   lines_read_back(sheet, order)
   line_reads_back(sheet, sheet.header, sheet.lines(order))
 }

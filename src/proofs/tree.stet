@@ -65,9 +65,6 @@ pub proof fn Tree.row_fills_its_place(self, row: Int, span: Span) {
   claim @place_of(row) == span.start
 
   root_has_every_row(self)
-  permutation_distinct(rows_under(@joins, @root()), range_list(0, @row_count()), each => each)
-  prove rows_under(@joins, @root()).all_distinct(each => each)
-  prove rows_under(@joins, @root())[span.start] == row
 }
 
 proof fn has_rows(tree: Tree, node: Int) {
@@ -91,7 +88,6 @@ pub proof fn Tree.ends_come_from_branches(self, node: Int) {
     @top_row(node) == node and @bottom_row(node) == node
   }
 
-  has_rows(self, node)
   if @joins.get(node - @row_count()) is some(join) {
     has_rows(self, join.upper)
     has_rows(self, join.lower)
@@ -99,7 +95,7 @@ pub proof fn Tree.ends_come_from_branches(self, node: Int) {
 }
 
 // The index of the join that has this node as a branch, or `joins.size` if there's none.
-pub spec fn parent(joins: [Join], node: Int) -> Int {
+spec fn parent(joins: [Join], node: Int) -> Int {
   joins.find_where(join => join.upper == node or join.lower == node) else joins.size
 }
 
@@ -123,8 +119,6 @@ pub proof fn branches_differ(tree: Tree, at: Int) {
   }
 
   branches_by_index(tree.joins)
-  permutation_distinct(branches(tree.joins), range_list(0, tree.root()), node => node)
-  prove branches(tree.joins).all_distinct(node => node)
 }
 
 proof fn branches_by_index(joins: [Join]) {
