@@ -74,6 +74,16 @@ def check(name, genes):
         old_orders[len(nodes)] = old_orders.pop(upper) + old_orders.pop(lower)
         nodes.append((first, last, (top[0] + bottom[0]) / 2, height))
 
+    # Turning any one cluster upside down doesn't help. That only changes the neighbors at its edges.
+    def edges(above, top, bottom, below):
+        pairs = [(a, b) for a, b in [(above, top), (bottom, below)] if None not in (a, b)]
+        return sum(math.dist(values[a], values[b]) for a, b in pairs)
+
+    padded = [None, *order, None]
+    for first, last, *_ in nodes:
+        above, top, bottom, below = (padded[at] for at in (first - 1, first, last, last + 1))
+        assert edges(above, top, bottom, below) <= edges(above, bottom, top, below) + 1e-9
+
     # The scores are those of the two orders, and the new one is no greater.
     [old_order] = old_orders.values()
     assert (folder / "out/scores.txt").read_text() == printed
