@@ -34,18 +34,26 @@ With 24 columns on four cores, 2,000 rows take 2 seconds, 10,000 about a minute,
 
 ## What's proved
 
-- The new table has every row exactly once, written from the cells that were read.
-- Each cluster has the same rows and the same height as in the old module's tree.
-- Each cluster's rows are side by side, and its `first_row`, `last_row` and `height` are its own.
+The proofs are about runs that finish. That a run finishes, without running out of memory or stopping on one of the checks below, is only tested.
+
+- **The table.** Read as CSV, the new table has your file's header and then each of its rows exactly once, with every cell's text unchanged. The numbers that are clustered and scored are those in each row's own cells. The parser accepts every CSV table that has a header and at least one row, all of one width, with a label and then numbers from -1e100 to 1e100. All of this is for the separator that was guessed. The guess is only tested.
+- **The tree.** It's the one that Python gave for those numbers, with some branches flipped. Each cluster keeps its rows and its height, and its rows are side by side.
+- **No other flips are better,** for a tree of any size, when the differences between neighbors are added up branch by branch, rounding each time. The command uses those best flips unless their score is no lower than the old order's. A score adds the same differences but rounds only once, so in a near tie another order could score lower by rounding alone. That this gap is tiny is only tested.
+- **The scores** are those of the old order and of the saved one, and each adds every pair of neighboring rows once. The proof stops at the distance between two rows, and at the library call that does the adding.
+- **The coordinates.** Each cluster's `first_row`, `last_row` and `height` are its own. Each of its branches starts at its row, or at the middle and height of its own bracket. No bracket is upside down, reaches outside its rows, or is lower than its branches. The proof stops at these numbers, before they're written as text.
+- **Saving.** The three files are made from the same table and order, and what's printed is the text of scores.txt. The command writes nothing but a new folder, and never asks to replace an existing one. The proof stops where each file's text is handed over to be written.
 
 ## What's checked on every run
 
 - The new score is never greater than the old one. The command scores both orders, and keeps the old one unless the new one is lower. It's proved that this comparison is made on the right two orders.
-- Python's answer is one tree over all the rows.
+- Python's answer is one tree over all the rows, whose heights are finite, never negative and in order from the lowest. It's proved that this check passes just such trees.
+- No distance or score is negative or NaN. One that was would stop the command before it saved anything.
 
 ## What's only tested
 
-- That no other flips are better, apart from rounding. This is compared with trying every flip on up to 9 rows, and with a known best order on 100.
-- The old module's clustering and ordering, and the arithmetic of distances and scores.
-- Reading the table, the positions and branch heights in tree.csv, and writing that file and the scores as text. A script checks all three files against the old module on 2,000 rows.
-- That the folder appears whole or not at all, and that nothing is overwritten.
+- The old module's clustering and ordering, and passing the numbers to and from Python.
+- That a distance is the Euclidean one, and the same in both directions, and that a score's sum is exact.
+- That rounding hides no better order. The result is compared with every flip on up to 9 rows, with a plain search on 40, with a known best order on 100, and with turning over each single cluster on 2,000.
+- Guessing the separator, and the messages for a bad table.
+- Writing the coordinates and the scores as text. A script checks all three files against the old module on 2,000 rows.
+- That the folder appears whole or not at all, and that an existing one is refused.
