@@ -35,6 +35,19 @@ test complaint {
   "gene,a\n\"x,1\n"    => "line 2: a quote isn't closed"
 }
 
+test "a name may hold more of another separator than its line has of the real one" {
+  text = each(
+    "gene\tliver, 0 h, rep 1\nkinase, putative\t1.5\n",
+    "db|accession|name,level\nsp|P04637|P53_HUMAN,1.5\n",
+  )
+  expect Sheet.parse(text).values == [[1.5]]
+}
+
+test "a decimal comma isn't taken for the separator" {
+  expect complaint("gene|level, mean\na|1,9\nb|2,1\nc|9,5\n")
+    == "line 2, column 2: expected a number, but found \"1,9\""
+}
+
 test "any label survives being written and read" (first: Text, second: Text) {
   var text = "gene,a\n"
   csv.add_exact_row(edit text, [first, "1"], ',')
