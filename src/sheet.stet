@@ -77,6 +77,11 @@ spec fn is_heat_map(table: [List<Text>]) -> Bool {
 }
 
 pub fn Sheet.parse(text: Str) -> Sheet {
+  // A TSV file is split at its tabs, whatever its labels and its header hold.
+  claim if csv.rows(text, '\t') returns table and is_heat_map(table) {
+    succeeds and result.separator == '\t'
+  }
+
   claim if csv.rows(text, csv.guess_separator(text)) returns table and is_heat_map(table) {
     succeeds
   }

@@ -1,3 +1,4 @@
+import random
 import tasks
 
 fn swapped(text: Str) -> Text { Sheet.parse(text).text_in_order([1, 0]) }
@@ -46,6 +47,46 @@ test "a name may hold more of another separator than its line has of the real on
 test "a decimal comma isn't taken for the separator" {
   expect complaint("gene|level, mean\na|1,9\nb|2,1\nc|9,5\n")
     == "line 2, column 2: expected a number, but found \"1,9\""
+}
+
+// A header and some rows, whose names are words with `mark` between them.
+fn marked_table(mark: Str, numbers: [Text], seed: u32) -> List<List<Text>> {
+  var rng = random.new(seed)
+  width = 1 + rng.below(3)
+  var table: List<List<Text>> = [List.filled_by(1 + width, _ => marked_name(mark, edit rng))]
+  for _ in 0..=rng.below(4) {
+    var row: List<Text> = [marked_name(mark, edit rng)]
+    for _ in 0..width { row.push(numbers[rng.below(numbers.size)]) }
+    table.push(row)
+  }
+
+  table
+}
+
+fn marked_name(mark: Str, edit rng: random.Rng) -> Text {
+  "p{rng.below(99)}" + "{mark}q".repeat(rng.below(3))
+}
+
+fn written(table: [List<Text>], separator: csv.Separator) -> Text {
+  var text = ""
+  for row in table {
+    csv.add_exact_row(edit text, row, separator, line_ending: :lf)
+  }
+
+  text
+}
+
+test "a table is split at its own separator, whatever its names hold" (seed: u32) {
+  table = marked_table(each(",", ";", "|", "\t"), ["0", "250", "-1.5", "2e-3"], seed)
+  sheet = Sheet.parse(written(table, each(',', ';', '|', '\t')))
+  expect sheet.header == table[0] and sheet.rows == table[1..]
+}
+
+test "a number with commas is refused whole, whatever the names hold" (seed: u32) {
+  numbers: List<Text> = ["1,5", "-0,25", "1,5e-3", "1.234,5", "1,234.5", "1,234,567"]
+  table = marked_table(each(",", ";", "|", "\t"), numbers, seed)
+  expect complaint(written(table, each(';', '|', '\t')))
+    == "line 2, column 2: expected a number, but found \"{table[1][1]}\""
 }
 
 test "any label survives being written and read" (first: Text, second: Text) {
