@@ -18,7 +18,8 @@
 - If no flips lower the score, the old order is kept exactly.
 - An order ties with its mirror image, so the root's two branches stay as the old module put them.
 - Labels may repeat or be empty. Every row needs as many cells as the header.
-- The separator is guessed among comma, tab, semicolon and bar, and is kept. So is a byte-order mark. Numbers have a decimal point, and never a decimal comma.
+- The separator is the first of tab, semicolon, bar and comma with which at least half of the rows are as wide as the header and end in a number. It's kept, and so is a byte-order mark.
+- A number with commas, such as 1,5 or 1,234.5, counts in choosing the separator, and is then refused. So the header `symbol|id,level` over rows like `TP53|7157,1` is refused, since that could be a decimal comma. Tabs or quoted labels settle it.
 - Cells keep their exact text, even one that a spreadsheet would take for a formula. They're only quoted where needed, lines end in LF, and blank lines are dropped.
 - A value outside -1e100 to 1e100 is refused, so that distances can't overflow.
 - Python's tree is refused unless its heights are finite, never negative, and in order from the lowest join to the root.

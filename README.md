@@ -36,7 +36,7 @@ With 24 columns on four cores, 2,000 rows take 2 seconds, 10,000 about a minute,
 
 The proofs are about runs that finish. That a run finishes, without running out of memory or stopping on one of the checks below, is only tested.
 
-- **The table.** Read as CSV, the new table has your file's header and then each of its rows exactly once, with every cell's text unchanged. The numbers that are clustered and scored are those in each row's own cells. The parser accepts every CSV table that has a header and at least one row, all of one width, with a label and then numbers from -1e100 to 1e100. All of this is for the separator that was guessed. The guess is only tested.
+- **The table.** Read as CSV, the new table has your file's header and then each of its rows exactly once, with every cell's text unchanged. The numbers that are clustered and scored are those in each row's own cells. The parser accepts every CSV table that has a header and at least one row, all of one width, with a label and then numbers from -1e100 to 1e100. All of this is for the separator that was chosen. Such a table with tabs is always split at its tabs. That a comma, a semicolon or a bar is chosen rightly is only tested.
 - **The tree.** It's the one that Python gave for those numbers, with some branches flipped. Each cluster keeps its rows and its height, and its rows are side by side.
 - **No other flips are better,** for a tree of any size, when the differences between neighbors are added up branch by branch, rounding each time. The command uses those best flips unless their score is no lower than the old order's. A score adds the same differences but rounds only once, so in a near tie another order could score lower by rounding alone. That this gap is tiny is only tested.
 - **The scores** are those of the old order and of the saved one, and each adds every pair of neighboring rows once. The proof stops at the distance between two rows, and at the library call that does the adding.
@@ -54,6 +54,6 @@ The proofs are about runs that finish. That a run finishes, without running out 
 - The old module's clustering and ordering, and passing the numbers to and from Python.
 - That a distance is the Euclidean one, and the same in both directions, and that a score's sum is exact.
 - That rounding hides no better order. The result is compared with every flip on up to 9 rows, with a plain search on 40, with a known best order on 100, and with turning over each single cluster on 2,000.
-- Guessing the separator, and the messages for a bad table.
+- Choosing any separator but the tab, that a number such as 1,5 isn't cut in two, and the messages for a bad table.
 - Writing the coordinates and the scores as text. A script checks all three files against the old module on 2,000 rows.
 - That the folder appears whole or not at all, and that an existing one is refused.

@@ -2,6 +2,7 @@
 part proofs/sheet
 
 import csv
+import ./separators
 
 const byte_order_mark = "\u{feff}"
 
@@ -82,15 +83,19 @@ pub fn Sheet.parse(text: Str) -> Sheet {
     succeeds and result.separator == '\t'
   }
 
-  claim if csv.rows(text, csv.guess_separator(text)) returns table and is_heat_map(table) {
-    succeeds
-  }
+  claim if csv.rows(text, separators.choose(text)) returns table and is_heat_map(table) { succeeds }
 
   claim if succeeds {
-    result.is_read_from(text) and result.separator == csv.guess_separator(text)
+    result.is_read_from(text) and result.separator == separators.choose(text)
   }
 
-  separator = csv.guess_separator(text)
+  Sheet.split_at(text, separators.choose(text))
+}
+
+fn Sheet.split_at(text: Str, separator: csv.Separator) -> Sheet {
+  claim if csv.rows(text, separator) returns table and is_heat_map(table) { succeeds }
+  claim if succeeds { result.is_read_from(text) and result.separator == separator }
+
   var reader = csv.reader(text, separator)
   spec limit = reader.max_cells
   if not next_row(edit reader) { fail Problem.no_rows }

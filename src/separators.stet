@@ -1,0 +1,58 @@
+// Works out what separates a table's cells. Names may hold any separator, as "liver, 0 h" and
+// "sp|P04637|P53_HUMAN" do, so counting them won't do. It's the numbers that show the real one.
+import csv
+
+// A header and at least one row, all of one width, with a number at the end of each row.
+pub spec fn ends_in_numbers(table: [List<Text>]) -> Bool {
+  table.size >= 2 and table[0].size >= 2 and every row in table[1..] {
+    row.size == table[0].size and row[row.size - 1].trim().to_float() is not none
+  }
+}
+
+pub fn choose(text: Str) -> csv.Separator {
+  claim if csv.rows(text, '\t') returns table and ends_in_numbers(table) { result == '\t' }
+
+  if fits(text, '\t') { return '\t' }
+  if fits(text, ';') { return ';' }
+  if fits(text, '|') { return '|' }
+
+  // The comma comes last, since in a row such as a;1,5 it may be part of a number.
+  if fits(text, ',') { return ',' }
+
+  // The table will be refused, so this only decides which mistake is reported.
+  csv.guess_separator(text)
+}
+
+// Whether at least half of the rows are as wide as the header and end in a number. Half is enough
+// so that a table with mistakes, such as missing values, still gets its own separator.
+fn fits(text: Str, separator: csv.Separator) -> Bool {
+  claim if csv.rows(text, separator) returns cells and ends_in_numbers(cells) { result }
+
+  table = csv.rows(text, separator) catch _ { return false }
+  if table.size < 2 or table[0].size < 2 { return false }
+
+  width = table[0].size
+  rows = table[1..]
+  2 * rows.count(row => row.size == width and looks_like_number(row[width - 1])) >= rows.size
+}
+
+// This includes 1,5 and 1,234.5, so that they're refused, and not cut in two.
+fn looks_like_number(cell: Str) -> Bool {
+  text = cell.trim()
+  is_number(text) or has_decimal_comma(text) or has_thousands_commas(text)
+}
+
+fn is_number(text: Str) -> Bool { text.to_float() is not none }
+
+fn has_decimal_comma(text: Str) -> Bool {
+  (whole, some(fraction)) = text.cut(',') else return false
+  is_number("{whole.replace(".", "")}.{fraction}")
+}
+
+fn has_thousands_commas(text: Str) -> Bool {
+  (whole, _) = text.cut('.')
+  (first, some(rest)) = whole.trim_prefix("-").cut(',') else return false
+  first.size <= 3
+    and rest.split(',').all(group => group.size == 3)
+    and is_number(text.replace(",", ""))
+}
