@@ -25,4 +25,4 @@
 - Python's tree is refused unless its heights are finite, never negative, and in order from the lowest join to the root.
 - Scores are shown to 8 significant digits, and coordinates in full.
 - The results' folder mustn't exist, and its parent must. Both are checked before the clustering.
-- The exit code is 2 for a wrong command line, and 1 for any other failure.
+- The exit code is 2 for a wrong command line or a missing heatorder.foreign, 102 if the command itself is refused memory, and 1 for any other failure, even if Python is killed.

@@ -1,5 +1,6 @@
 // Calls the old Python module, legacy/heatmap_cluster.py. old_module.py answers the port.
 import glue
+import tasks
 import ./tree { Join, Tree }
 
 pub port OldModule {
@@ -8,12 +9,13 @@ pub port OldModule {
     -> ok(List<Join>) | failed(glue.LibraryError)
 }
 
-pub type Problem = failed(Text) | no_answer | not_a_tree
+pub type Problem = failed(Text) | stopped | no_answer | not_a_tree
 
 Problem is Shown {
   fn text(self) -> Text {
     match self {
       :failed(reason) => "the Python module failed: {reason}"
+      :stopped => "the Python module was stopped, perhaps because memory ran out"
       :no_answer => "the Python module didn't answer"
       :not_a_tree =>
         "the Python module's answer isn't a tree of the table's rows, with rising heights"
@@ -32,9 +34,15 @@ pub fn tree_of(rows: [List<F64>]) -> Tree {
     }
   }
 
-  claim OldModule.cluster_and_order.calls.size == 1
+  claim OldModule.cluster_and_order.calls.size <= 1
+  claim OldModule.cluster_and_order.calls.size == 1 or fails Problem.stopped
 
-  joins = match OldModule.cluster_and_order(rows) {
+  // If Python's process is killed, the call doesn't answer but panics.
+  outcome = tasks.isolated(() => OldModule.cluster_and_order(rows)) catch tasks.StopReport(_) {
+    fail Problem.stopped
+  }
+
+  joins = match outcome {
     :ok(joins) => joins
     :failed(error) => fail Problem.failed(error.message)
     :timed_out | :canceled | :malformed => fail Problem.no_answer
