@@ -41,7 +41,7 @@ The proofs are about runs that finish. That a run finishes, without running out 
 - **No other flips are better,** for a tree of any size, when the differences between neighbors are added up branch by branch, rounding each time. The command uses those best flips unless their score is no lower than the old order's. A score adds the same differences but rounds only once, so in a near tie another order could score lower by rounding alone. That this gap is tiny is only tested.
 - **The scores** are those of the old order and of the saved one, and each adds every pair of neighboring rows once. The proof stops at the distance between two rows, and at the library call that does the adding.
 - **The coordinates.** Each cluster's `first_row`, `last_row` and `height` are its own. Each of its branches starts at its row, or at the middle and height of its own bracket. No bracket is upside down, reaches outside its rows, or is lower than its branches. The proof stops at these numbers, before they're written as text.
-- **Saving.** The three files are made from the same table and order, and what's printed is the text of scores.txt. The command writes nothing but a new folder, and never asks to replace an existing one. The proof stops where each file's text is handed over to be written.
+- **Saving.** A save that succeeds leaves out none of the three files. They're made from the same table and order, and what's printed is the text of scores.txt. The command writes nothing but a new folder, and never asks to replace an existing one. The proof stops where each file's text is handed over to be written.
 
 ## What's checked on every run
 

@@ -34,6 +34,13 @@ pub fn save(folder: Path, input: Sheet, ordering: Ordering) {
     }
   }
 
+  // None of them is left out.
+  claim if succeeds {
+    (add_text(name: "tree.csv") returned _)
+      and (add_text(name: "scores.txt") returned _)
+      and any add_text(_, name, _) returned _ { name == "table.csv" or name == "table.tsv" }
+  }
+
   claim never uses file_trees.TreeWriter.add_file except [add_text]
 
   file_trees.save_tree_with(folder, folder_options(), (edit writer) => {
