@@ -4,6 +4,10 @@
 - **What is the "difference" between two rows?** The spec doesn't say. It's the Euclidean distance between their values as given, both for clustering and for the scores. Someone who wants to compare shapes and not levels has to scale her rows first.
 - **How does the old module cluster?** The spec doesn't say. It uses average linkage, and puts the branch with the lower average on top.
 - **What about missing values?** They're refused, since any way of filling them in would belong in her methods section.
+- **What if the table has no header?** Its first gene is taken as the header, so it stays on top and is left out of the tree and the scores, with no warning. Refusing a header of numbers would catch that, but would also refuse time points such as `gene,0,2,4`.
+- **Is a quote in a TSV file part of the label?** It's read as in CSV, which is how Excel and R write it. So `"abc"` comes back as `abc`, and an unquoted `subunit B"` is refused. The alternative is to take all that's between two tabs as it is.
+- **Should a header without a cell above the labels be accepted?** R's `write.table` writes one by default. It's refused, as being shorter than the rows.
+- **Should a huge outlier be refused?** A value some 1e16 times the other differences, such as 1e20 in place of a missing one, rounds them out of the sum. The other rows may then keep their old order, with no warning.
 
 ## Rules that must always hold
 1. Every row of my table appears exactly once, with its label and values unchanged.

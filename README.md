@@ -38,7 +38,7 @@ The proofs are about runs that finish. That a run finishes, without running out 
 
 - **The table.** Read as CSV, the new table has your file's header and then each of its rows exactly once, with every cell's text unchanged. The numbers that are clustered and scored are those in each row's own cells. The parser accepts every CSV table that has a header and at least one row, all of one width, with a label and then numbers from -1e100 to 1e100. All of this is for the separator that was chosen. Such a table with tabs is always split at its tabs. That a comma, a semicolon or a bar is chosen rightly is only tested.
 - **The tree.** It's the one that Python gave for those numbers, with some branches flipped. Each cluster keeps its rows and its height, and its rows are side by side.
-- **No other flips are better,** for a tree of any size, when the differences between neighbors are added up branch by branch, rounding each time. The command uses those best flips unless their score is no lower than the old order's. A score adds the same differences but rounds only once, so in a near tie another order could score lower by rounding alone. That this gap is tiny is only tested.
+- **No other flips are better,** for a tree of any size, when the differences between neighbors are added up branch by branch, rounding each time. The command uses those best flips unless their score is no lower than the old order's. A score adds the same differences but rounds only once, so in a near tie another order could score lower by rounding alone. That this gap is tiny beside the whole score is only tested. With one huge outlier, such as 1e20, it can hide all that the other rows would gain.
 - **The scores** are those of the old order and of the saved one, and each adds every pair of neighboring rows once. The proof stops at the distance between two rows, and at the library call that does the adding.
 - **The coordinates.** Each cluster's `first_row`, `last_row` and `height` are its own. Each of its branches starts at its row, or at the middle and height of its own bracket. No bracket is upside down, reaches outside its rows, or is lower than its branches. The proof stops at these numbers, before they're written as text.
 - **Saving.** A save that succeeds leaves out none of the three files. They're made from the same table and order, and what's printed is the text of scores.txt. The command writes nothing but a new folder, and never asks to replace an existing one. The proof stops where each file's text is handed over to be written.
@@ -51,9 +51,9 @@ The proofs are about runs that finish. That a run finishes, without running out 
 
 ## What's only tested
 
-- The old module's clustering and ordering, and passing the numbers to and from Python.
+- The old module's clustering and ordering, passing the numbers to and from Python, and the message if Python is killed.
 - That a distance is the Euclidean one, and the same in both directions, and that a score's sum is exact.
-- That rounding hides no better order. The result is compared with every flip on up to 9 rows, with a plain search on 40, with a known best order on 100, and with turning over each single cluster on 2,000.
+- That rounding hides no better order, in tables without such an outlier. The result is compared with every flip on up to 9 rows, with a plain search on 40, with a known best order on 100, and with turning over each single cluster on 2,000.
 - Choosing any separator but the tab, that a number such as 1,5 isn't cut in two, and the messages for a bad table.
 - Writing the coordinates and the scores as text. A script checks all three files against the old module on 2,000 rows.
 - That the folder appears whole or not at all, and that an existing one is refused.
