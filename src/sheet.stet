@@ -2,6 +2,7 @@
 part proofs/sheet
 
 import csv
+import ./raw_table { RawTable, cells_in }
 import ./separators
 
 const byte_order_mark = "\u{feff}"
@@ -54,11 +55,6 @@ Problem is Shown {
 
 fn Cell.place(self) -> Text { "line {@line}, column {@column}" }
 
-// The cells of a file, as the csv library defines them, with none of this module's code.
-pub spec fn cells_in(text: [u8], separator: u8) -> [List<List<u8>>] {
-  csv.table_of(csv.without_bom(text, true), separator)
-}
-
 // Whether this has the text's header and every one of its rows, in order, and nothing else.
 pub spec fn Sheet.is_read_from(self, text: [u8]) -> Bool {
   csv.has_same_cells([@header] + @rows, cells_in(text, @separator))
@@ -69,12 +65,15 @@ spec fn is_measurement(cell: Str) -> Bool {
   cell.trim().to_float() is some(value) and value.abs() <= 1e100
 }
 
+spec fn is_row(cells: [Text], width: Int) -> Bool {
+  cells.size == width and every column in 1..cells.size { is_measurement(cells[column]) }
+}
+
 // A header and at least one row, all of one width, with a label and at least one measurement.
 spec fn is_heat_map(table: [List<Text>]) -> Bool {
-  table.size >= 2 and table[0].size >= 2 and every at in 1..table.size {
-    table[at].size == table[0].size
-      and every column in 1..table[at].size { is_measurement(table[at][column]) }
-  }
+  table.size >= 2
+    and table[0].size >= 2
+    and every at in 1..table.size { is_row(table[at], table[0].size) }
 }
 
 pub fn Sheet.parse(text: Str) -> Sheet {
@@ -96,40 +95,40 @@ fn Sheet.split_at(text: Str, separator: csv.Separator) -> Sheet {
   claim if csv.rows(text, separator) returns table and is_heat_map(table) { succeeds }
   claim if succeeds { result.is_read_from(text) and result.separator == separator }
 
-  var reader = csv.reader(text, separator)
-  spec limit = reader.max_cells
-  if not next_row(edit reader) { fail Problem.no_rows }
-  header = reader.row
-  if header.size < 2 { fail Problem.no_measurements }
-
-  var rows = List<List<Text>>(), values = List<List<F64>>()
-  while next_row(edit reader) {
-    spec whole = cells_in(text, separator)
-
-    invariant reader.separator_byte() == separator and not reader.is_exact()
-    invariant not reader.has_failed() and reader.names.size == 0 and reader.max_cells == limit
-    invariant if csv.is_table(csv.without_bom(text, true), separator, limit) {
-      csv.is_table(reader.remaining(), separator, limit)
-    }
-
-    invariant rows.size == values.size and rows.size < whole.size
-    invariant csv.has_same_cells([header] + rows, whole[..rows.size + 1])
-    invariant whole[rows.size + 1..] == csv.table_of(reader.remaining(), separator)
-
-    if reader.row.size != header.size {
-      fail Problem.wrong_width(reader.line, reader.row.size, header.size)
-    }
-
-    values.push(measurements(reader.row, reader.line))
-    rows.push(reader.row)
+  raw = RawTable.split(text, separator)
+  values = values_in(raw)
+  Sheet {
+    separator,
+    has_byte_order_mark: text.starts_with(byte_order_mark),
+    header: raw.rows[0],
+    rows: raw.rows[1..],
+    values,
   }
-
-  if rows.is_empty() { fail Problem.no_rows }
-  Sheet { separator, has_byte_order_mark: text.starts_with(byte_order_mark), header, rows, values }
 }
 
-fn next_row(edit reader: csv.Reader) -> Bool {
-  reader.next() catch error { fail Problem.malformed(error) }
+// Reads the numbers in each row, or fails with the mistake that comes first in the file.
+fn values_in(raw: RawTable) -> List<List<F64>> {
+  claim succeeds == (raw.error is none and is_heat_map(raw.rows))
+  claim if succeeds {
+    result.size + 1 == raw.rows.size
+      and every at, numbers in result { are_read_from(numbers, raw.rows[at + 1]) }
+  }
+
+  width = raw.header_size()
+  if not raw.rows.is_empty() and width < 2 { fail Problem.no_measurements }
+
+  var values = List<List<F64>>()
+  for at in 1..raw.rows.size {
+    invariant every done in 1..at { is_row(raw.rows[done], width) }
+
+    cells = raw.rows[at]
+    if cells.size != width { fail Problem.wrong_width(raw.lines[at], cells.size, width) }
+    values.push(measurements(cells, raw.lines[at]))
+  }
+
+  if raw.error is some(error) { fail Problem.malformed(error) }
+  if values.is_empty() { fail Problem.no_rows }
+  values
 }
 
 // Reads every cell but the first, which is the label.

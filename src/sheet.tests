@@ -36,6 +36,12 @@ test complaint {
   "gene,a\n\"x,1\n"    => "line 2: a quote isn't closed"
 }
 
+test "the first mistake in the file is the one that's reported" {
+  expect complaint("gene,a\nx,NA\ny\",1\n").starts_with("line 2, column 2:")
+  expect complaint("gene,a\nx,NA\ny\n").starts_with("line 2, column 2:")
+  expect complaint("gene\",a\nx,NA\n") == "line 1: an unquoted cell contains a quote"
+}
+
 test "a name may hold more of another separator than its line has of the real one" {
   text = each(
     "gene\tliver, 0 h, rep 1\nkinase, putative\t1.5\n",

@@ -1,0 +1,48 @@
+// A file's text, split into rows of cells. Nothing here asks whether a cell is a number.
+import csv
+
+pub type RawTable {
+  pub readonly rows: List<List<Text>>,  // The first is the header.
+  pub readonly lines: List<Size>,       // The line that each row starts on.
+  pub readonly error: csv.ParseError?,  // What stopped the reading after these rows.
+}
+  claim @lines.size == @rows.size
+
+// The cells of a file, as the csv library defines them, with none of this program's code.
+pub spec fn cells_in(text: [u8], separator: u8) -> [List<List<u8>>] {
+  csv.table_of(csv.without_bom(text, true), separator)
+}
+
+pub fn RawTable.split(text: Str, separator: csv.Separator) -> RawTable {
+  claim if csv.rows(text, separator) returns table {
+    result.error is none and result.rows == table
+  } else {
+    result.error is not none
+  }
+
+  claim if result.error is none { csv.has_same_cells(result.rows, cells_in(text, separator)) }
+
+  var reader = csv.reader(text, separator), rows = List<List<Text>>(), lines = List<Size>()
+  spec limit = reader.max_cells
+  loop {
+    spec whole = cells_in(text, separator)
+
+    invariant reader.separator_byte() == separator and not reader.is_exact()
+    invariant not reader.has_failed() and reader.names.size == 0 and reader.max_cells == limit
+    invariant csv.is_table(csv.without_bom(text, true), separator, limit)
+      == csv.is_table(reader.remaining(), separator, limit)
+
+    invariant rows.size == lines.size and rows.size <= whole.size
+    invariant csv.has_same_cells(rows, whole[..rows.size])
+    invariant whole[rows.size..] == csv.table_of(reader.remaining(), separator)
+
+    has_row = reader.next() catch error { return RawTable { rows, lines, error } }
+    if not has_row { return RawTable { rows, lines, error: none } }
+    rows.push(reader.row)
+    lines.push(reader.line)
+  }
+}
+
+pub fn RawTable.header_size(self) -> Size {
+  if @rows.is_empty() { 0 } else { @rows[0].size }
+}
