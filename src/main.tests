@@ -9,6 +9,15 @@ import ./tree { Join }
 // The old module orders these by their averages, as a, b, c and d, though it's a that is nearest c.
 const genes = "gene,early,late\nd,16,0\nb,-3,4.0\nc,12,0\na,0,0\n"
 
+const scores = """
+  Rows: 4
+  Clustering: average linkage of Euclidean distances
+  Score: sum of the Euclidean distances between neighboring rows
+  Old score, with branches ordered by average value: 24.524175
+  New score, with optimal leaf ordering: 21
+
+  """
+
 fn with_table(text: Str, scene: fn()) {
   scenarios.run(main, autostart: false, files: [("genes.csv", text.bytes)], scene)
 }
@@ -18,14 +27,6 @@ fn refusal(message: Str) -> CommandResult {
 }
 
 test "the table, its tree and both scores are saved" with scenarios {
-  scores = """
-    Rows: 4
-    Clustering: average linkage of Euclidean distances
-    Score: sum of the Euclidean distances between neighboring rows
-    Old score, with branches ordered by average value: 24.524175
-    New score, with optimal leaf ordering: 21
-
-    """
   with_table(genes, () => {
     expect run_command("genes.csv out") == CommandResult { stdout: scores }
     expect read_file("out/scores.txt") == scores
@@ -44,6 +45,14 @@ test "a table with tabs keeps them" with scenarios {
   with_table("gene\tlevel\na\t1\n", () => {
     expect run_command("genes.csv out").exit_code == 0
     expect read_file("out/table.tsv") == "gene\tlevel\na\t1\n"
+  })
+}
+
+test "R's header, with no cell above the labels, is read and saved" with scenarios {
+  with_table("\"early\"\t\"late\"\n\"d\"\t16\t0\n\"b\"\t-3\t4\n\"c\"\t12\t0\n\"a\"\t0\t0\n", () => {
+    expect run_command("genes.csv out") == CommandResult { stdout: scores }
+    expect read_file("out/table.tsv") == "early\tlate\nb\t-3\t4\na\t0\t0\nc\t12\t0\nd\t16\t0\n"
+    expect run_command("out/table.tsv again") == CommandResult { stdout: scores }
   })
 }
 
