@@ -23,6 +23,20 @@ pub fn choose(text: Str) -> csv.Separator {
   csv.guess_separator(text)
 }
 
+// Whether every row fits a separator other than the tab. Any tabs are then taken to be padding.
+pub fn is_csv(text: Str) -> Bool {
+  fits_every_row(text, ';') or fits_every_row(text, '|') or fits_every_row(text, ',')
+}
+
+fn fits_every_row(text: Str, separator: csv.Separator) -> Bool {
+  claim result == (csv.rows(text, separator) returns cells and ends_in_numbers(cells))
+
+  table = csv.rows(text, separator) catch _ { return false }
+  table.size >= 2
+    and table[0].size >= 2
+    and table[1..].all(row => row.size == table[0].size and is_number(row[row.size - 1].trim()))
+}
+
 // Whether at least half of the rows are as wide as the header and end in a number. Half is enough
 // so that a table with mistakes, such as missing values, still gets its own separator.
 fn fits(text: Str, separator: csv.Separator) -> Bool {

@@ -69,16 +69,30 @@ spec fn is_row(cells: [Text], width: Int) -> Bool {
   cells.size == width and every column in 1..cells.size { is_measurement(cells[column]) }
 }
 
-// A header and at least one row, all of one width, with a label and at least one measurement.
+// A header and at least one row. Each row has this many cells: a label and at least one
+// measurement.
+spec fn has_rows_of(table: [List<Text>], width: Int) -> Bool {
+  table.size >= 2 and width >= 2 and every at in 1..table.size { is_row(table[at], width) }
+}
+
 spec fn is_heat_map(table: [List<Text>]) -> Bool {
-  table.size >= 2
-    and table[0].size >= 2
-    and every at in 1..table.size { is_row(table[at], table[0].size) }
+  table.size > 0 and has_rows_of(table, table[0].size)
+}
+
+// R's write.table puts no cell above the labels.
+spec fn is_r_heat_map(table: [List<Text>]) -> Bool {
+  table.size > 0 and has_rows_of(table, table[0].size + 1)
 }
 
 pub fn Sheet.parse(text: Str) -> Sheet {
   // A TSV file is split at its tabs, whatever its labels and its header hold.
   claim if csv.rows(text, '\t') returns table and is_heat_map(table) {
+    succeeds and result.separator == '\t'
+  }
+
+  claim if csv.rows(text, '\t') returns table
+      and is_r_heat_map(table)
+      and not separators.is_csv(text) {
     succeeds and result.separator == '\t'
   }
 

@@ -95,6 +95,30 @@ test "a number with commas is refused whole, whatever the names hold" (seed: u32
     == "line 2, column 2: expected a number, but found \"{table[1][1]}\""
 }
 
+fn written_with_short_header(take table: List<List<Text>>, separator: csv.Separator) -> Text {
+  table[0].remove(0)
+  written(table, separator)
+}
+
+test "with tabs, the cell above the labels may be left out, and stays out" (seed: u32) {
+  table = marked_table(each(",", ";", "|", "\t", "\"", "\n"), ["0", "250", "-1.5", "2e-3"], seed)
+  text = written_with_short_header(table, '\t')
+  sheet = Sheet.parse(text)
+  expect sheet.values == Sheet.parse(written(table, '\t')).values
+  expect sheet.text_in_order(List.filled_by(sheet.values.size, row => row)) == text
+}
+
+test "with any other separator, a short header is refused" (seed: u32) {
+  table = marked_table(" ", ["0", "250", "-1.5", "2e-3"], seed)
+  expect Sheet.parse(written_with_short_header(table, each(',', ';', '|'))) fails _
+}
+
+test "under a short header, a bad value is named even if every row has one" (seed: u32) {
+  table = marked_table(each(",", ";", "|", "\t"), ["NA", "", "high"], seed)
+  expect complaint(written_with_short_header(table, '\t'))
+    == "line 2, column 2: expected a number, but found \"{table[1][1]}\""
+}
+
 test "any label survives being written and read" (first: Text, second: Text) {
   var text = "gene,a\n"
   csv.add_exact_row(edit text, [first, "1"], ',')
