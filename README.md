@@ -32,6 +32,10 @@ In tree.csv, the table's rows are at positions 1, 2, 3 and so on from the top, a
 
 With 24 columns on four cores, 2,000 rows take 2 seconds, 10,000 about a minute, and 20,000 six minutes and a little over 3 GB. Most of that time is the old module's clustering.
 
+## Tables with tabs
+
+**R's header.** R's `write.table` puts no cell above the labels. A table with tabs is read that way if more than half of its rows have exactly one cell more than the header. Every row then needs that width. The saved header is one cell short too. With any other separator a short header is refused, since `a,1,5` may hold a decimal comma.
+
 ## What's proved
 
 The proofs are about runs that finish. That a run finishes, without running out of memory or stopping on one of the checks below, is only tested.

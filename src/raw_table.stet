@@ -2,6 +2,7 @@
 import csv
 
 pub type RawTable {
+  pub readonly separator: csv.Separator,
   pub readonly rows: List<List<Text>>,  // The first is the header.
   pub readonly lines: List<Size>,       // The line that each row starts on.
   pub readonly error: csv.ParseError?,  // What stopped the reading after these rows.
@@ -14,6 +15,7 @@ pub spec fn cells_in(text: [u8], separator: u8) -> [List<List<u8>>] {
 }
 
 pub fn RawTable.split(text: Str, separator: csv.Separator) -> RawTable {
+  claim result.separator == separator
   claim if csv.rows(text, separator) returns table {
     result.error is none and result.rows == table
   } else {
@@ -36,8 +38,8 @@ pub fn RawTable.split(text: Str, separator: csv.Separator) -> RawTable {
     invariant csv.has_same_cells(rows, whole[..rows.size])
     invariant whole[rows.size..] == csv.table_of(reader.remaining(), separator)
 
-    has_row = reader.next() catch error { return RawTable { rows, lines, error } }
-    if not has_row { return RawTable { rows, lines, error: none } }
+    has_row = reader.next() catch error { return RawTable { separator, rows, lines, error } }
+    if not has_row { return RawTable { separator, rows, lines, error: none } }
     rows.push(reader.row)
     lines.push(reader.line)
   }
@@ -45,4 +47,17 @@ pub fn RawTable.split(text: Str, separator: csv.Separator) -> RawTable {
 
 pub fn RawTable.header_size(self) -> Size {
   if @rows.is_empty() { 0 } else { @rows[0].size }
+}
+
+// R's write.table puts no cell above the labels. That's only allowed with tabs, since the extra
+// cell in a row such as a,1,5 may come from a decimal comma.
+pub fn RawTable.has_short_header(self) -> Bool {
+  if @separator != '\t' or @rows.is_empty() { return false }
+  rows = @rows[1..]
+  2 * rows.count(row => row.size == @header_size() + 1) > rows.size
+}
+
+// How many cells each row below the header should have.
+pub fn RawTable.width(self) -> Size {
+  if @has_short_header() { @header_size() + 1 } else { @header_size() }
 }

@@ -1,26 +1,40 @@
 // Works out what separates a table's cells. Names may hold any separator, as "liver, 0 h" and
 // "sp|P04637|P53_HUMAN" do, so counting them won't do. It's the numbers that show the real one.
 import csv
+import ./raw_table { RawTable }
 
-// A header and at least one row, all of one width, with a number at the end of each row.
-pub spec fn ends_in_numbers(table: [List<Text>]) -> Bool {
-  table.size >= 2 and table[0].size >= 2 and every row in table[1..] {
-    row.size == table[0].size and row[row.size - 1].trim().to_float() is not none
+// A header and at least one row. Each row has this many cells, and ends in a number.
+pub spec fn ends_in_numbers_at(table: [List<Text>], width: Int) -> Bool {
+  table.size >= 2 and width >= 2 and every row in table[1..] {
+    row.size == width and row[row.size - 1].trim().to_float() is not none
   }
+}
+
+// The same, where the rows are as wide as the header.
+pub spec fn ends_in_numbers(table: [List<Text>]) -> Bool {
+  table.size > 0 and ends_in_numbers_at(table, table[0].size)
 }
 
 pub fn choose(text: Str) -> csv.Separator {
   claim if csv.rows(text, '\t') returns table and ends_in_numbers(table) { result == '\t' }
+  claim if RawTable.split(text, '\t') returns table
+      and table.error is none
+      and ends_in_numbers_at(table.rows, table.width())
+      and not is_csv(text) {
+    result == '\t'
+  }
 
-  if fits(text, '\t') { return '\t' }
-  if fits(text, ';') { return ';' }
-  if fits(text, '|') { return '|' }
+  tabbed = RawTable.split(text, '\t')
+  if fits(tabbed) and not (tabbed.has_short_header() and is_csv(text)) { return '\t' }
+  if fits(RawTable.split(text, ';')) { return ';' }
+  if fits(RawTable.split(text, '|')) { return '|' }
 
   // The comma comes last, since in a row such as a;1,5 it may be part of a number.
-  if fits(text, ',') { return ',' }
+  if fits(RawTable.split(text, ',')) { return ',' }
 
-  // The table will be refused, so this only decides which mistake is reported.
-  csv.guess_separator(text)
+  // The table will be refused, so this only decides which mistake is reported. The library's guess
+  // doesn't know R's header.
+  if tabbed.has_short_header() { '\t' } else { csv.guess_separator(text) }
 }
 
 // Whether every row fits a separator other than the tab. Any tabs are then taken to be padding.
@@ -37,16 +51,15 @@ fn fits_every_row(text: Str, separator: csv.Separator) -> Bool {
     and table[1..].all(row => row.size == table[0].size and is_number(row[row.size - 1].trim()))
 }
 
-// Whether at least half of the rows are as wide as the header and end in a number. Half is enough
-// so that a table with mistakes, such as missing values, still gets its own separator.
-fn fits(text: Str, separator: csv.Separator) -> Bool {
-  claim if csv.rows(text, separator) returns cells and ends_in_numbers(cells) { result }
+// Whether at least half of the rows have the right width and end in a number. Half is enough so
+// that a table with mistakes, such as missing values, still gets its own separator.
+fn fits(table: RawTable) -> Bool {
+  claim if table.error is none and ends_in_numbers_at(table.rows, table.width()) { result }
 
-  table = csv.rows(text, separator) catch _ { return false }
-  if table.size < 2 or table[0].size < 2 { return false }
+  width = table.width()
+  if table.error is not none or table.rows.size < 2 or width < 2 { return false }
 
-  width = table[0].size
-  rows = table[1..]
+  rows = table.rows[1..]
   2 * rows.count(row => row.size == width and looks_like_number(row[width - 1])) >= rows.size
 }
 

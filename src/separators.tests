@@ -9,6 +9,10 @@ test choose {
   // This could also be a decimal comma, and a refusal is safer than a misreading.
   "symbol|id,a\nTP53|7157,1\n"                   => '|'
 
+  // R's header only gives way to a separator that fits every row.
+  "level, mean\na,\t1\nb,\t2\n"                  => ','
+  "level, mean\na,\t1\nb\t2\n"                   => '\t'
+
   // A mistake in some of the rows doesn't change the separator.
   "gene\tliver, 0 h, rep 1\na, b\tNA\nc, d\t1\n" => '\t'
   "gene;level, mean\na;<0,1\nb;1,5\n"            => ';'

@@ -17,9 +17,13 @@ pub type Sheet {
   rows: List<List<Text>>,  // Cells are written back from this text, so 1.50 stays 1.50.
   pub readonly values: List<List<F64>>,
 }
-  claim @rows.size == @values.size and @header.size >= 2
+  claim @rows.size == @values.size and @header.size >= 1
   claim every at, cells in @rows {
-    cells.size == @header.size and are_read_from(@values[at], cells)
+    cells.size >= 2 and cells.size == @rows[0].size and are_read_from(@values[at], cells)
+  }
+
+  claim every cells in @rows {
+    cells.size == @header.size or @separator == '\t' and cells.size == @header.size + 1
   }
 
 // Whether these are the numbers that the cells after the label spell, and all are within range.
@@ -34,6 +38,7 @@ pub type Problem =
   | no_rows
   | no_measurements
   | wrong_width(line: Size, found: Size, expected: Size)
+  | unlike_most_rows(line: Size, found: Size, expected: Size)
   | not_a_number(Cell)
   | too_large(Cell)
 
@@ -47,6 +52,8 @@ Problem is Shown {
       :no_measurements => "expected a column of labels and at least one of measurements"
       :wrong_width(line, found, expected) =>
         "line {line}: the row has {found.with_noun("cell", "cells")}, but the header has {expected}"
+      :unlike_most_rows(line, found, expected) =>
+        "line {line}: the row has {found.with_noun("cell", "cells")}, but most rows have {expected}"
       :not_a_number(cell) => "{cell.place()}: expected a number, but found \"{cell.text}\""
       :too_large(cell) => "{cell.place()}: {cell.text} isn't between -1e100 and 1e100"
     }
@@ -98,21 +105,17 @@ pub fn Sheet.parse(text: Str) -> Sheet {
 
   claim if csv.rows(text, separators.choose(text)) returns table and is_heat_map(table) { succeeds }
 
+  // A CSV file is never taken for R's table because of the tabs in its cells.
+  claim if succeeds and separators.is_csv(text) { result.header.size == result.rows[0].size }
+
   claim if succeeds {
     result.is_read_from(text) and result.separator == separators.choose(text)
   }
 
-  Sheet.split_at(text, separators.choose(text))
-}
-
-fn Sheet.split_at(text: Str, separator: csv.Separator) -> Sheet {
-  claim if csv.rows(text, separator) returns table and is_heat_map(table) { succeeds }
-  claim if succeeds { result.is_read_from(text) and result.separator == separator }
-
-  raw = RawTable.split(text, separator)
+  raw = RawTable.split(text, separators.choose(text))
   values = values_in(raw)
   Sheet {
-    separator,
+    separator: raw.separator,
     has_byte_order_mark: text.starts_with(byte_order_mark),
     header: raw.rows[0],
     rows: raw.rows[1..],
@@ -122,13 +125,13 @@ fn Sheet.split_at(text: Str, separator: csv.Separator) -> Sheet {
 
 // Reads the numbers in each row, or fails with the mistake that comes first in the file.
 fn values_in(raw: RawTable) -> List<List<F64>> {
-  claim succeeds == (raw.error is none and is_heat_map(raw.rows))
+  claim succeeds == (raw.error is none and has_rows_of(raw.rows, raw.width()))
   claim if succeeds {
     result.size + 1 == raw.rows.size
       and every at, numbers in result { are_read_from(numbers, raw.rows[at + 1]) }
   }
 
-  width = raw.header_size()
+  width = raw.width()
   if not raw.rows.is_empty() and width < 2 { fail Problem.no_measurements }
 
   var values = List<List<F64>>()
@@ -136,7 +139,14 @@ fn values_in(raw: RawTable) -> List<List<F64>> {
     invariant every done in 1..at { is_row(raw.rows[done], width) }
 
     cells = raw.rows[at]
-    if cells.size != width { fail Problem.wrong_width(raw.lines[at], cells.size, width) }
+    if cells.size != width {
+      if raw.has_short_header() {
+        fail Problem.unlike_most_rows(raw.lines[at], cells.size, width)
+      }
+
+      fail Problem.wrong_width(raw.lines[at], cells.size, width)
+    }
+
     values.push(measurements(cells, raw.lines[at]))
   }
 

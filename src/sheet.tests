@@ -36,6 +36,36 @@ test complaint {
   "gene,a\n\"x,1\n"    => "line 2: a quote isn't closed"
 }
 
+test "a header of one cell may be short, even if it's empty" {
+  expect swapped("\"level\"\r\n\"a\"\t1\r\n\"b\"\t2\r\n") == "level\nb\t2\na\t1\n"
+  expect swapped("\"\"\na\t1\nb\t2\n") == "\"\"\nb\t2\na\t1\n"
+}
+
+test "a header is short only if more than half of the rows have one cell more" {
+  expect complaint("a\tb\nx\t1\ny\t1\t2\nz\t1\t2\n")
+    == "line 2: the row has 2 cells, but most rows have 3"
+  expect complaint("a\tb\nx\t1\ny\t1\t2\n") == "line 3: the row has 3 cells, but the header has 2"
+  expect complaint("a\tb\nx\t1\t2\t3\n") == "line 2: the row has 4 cells, but the header has 2"
+  expect complaint("gene,level\na,1,5\nb,2,5\n")
+    == "line 2: the row has 3 cells, but the header has 2"
+}
+
+test "a mistake under a short header is reported with its place" {
+  start = "\"early\"\t\"late\"\n\"d\"\t16\t0\n"
+  expect complaint(start + "\"b\"\t-3\thigh\n\"c\"\t12\t0\n")
+    == "line 3, column 3: expected a number, but found \"high\""
+  expect complaint(start + "\"b\"\t-3\t4\n\"c\"\t12\n\"a\"\t0\t0\n")
+    == "line 4: the row has 2 cells, but most rows have 3"
+}
+
+test "a CSV file that's padded with tabs keeps its own separator" {
+  mark = each(",", ";", "|")
+  expect swapped("gene{mark}a\n\"x\ty\"{mark}1\nz{mark}\t2\n")
+    == "gene{mark}a\nz{mark}\t2\nx\ty{mark}1\n"
+  expect Sheet.parse("gene{mark}a{mark}b\nx{mark}1{mark}\t2\n").values == [[1.0, 2.0]]
+  expect complaint("gene{mark}a{mark}b\nx{mark}NA{mark}\t2\n").starts_with("line 2, column 2:")
+}
+
 test "the first mistake in the file is the one that's reported" {
   expect complaint("gene,a\nx,NA\ny\",1\n").starts_with("line 2, column 2:")
   expect complaint("gene,a\nx,NA\ny\n").starts_with("line 2, column 2:")
