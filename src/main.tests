@@ -56,6 +56,18 @@ test "R's header, with no cell above the labels, is read and saved" with scenari
   })
 }
 
+test "a table with stray quotes is saved as it was written" with scenarios {
+  header = "gene\tearly\tlate"
+  d = "subunit B\"\t16\t0"
+  b = "\"novel\" kinase\t-3\t4.0"
+  c = "aminoglycoside 3\"-adenylyltransferase\t12\t0"
+  a = "\"open\t0\t0"
+  with_table("{header}\r\n{d}\r\n{b}\r\n\r\n{c}\r\n{a}\r\n", () => {
+    expect run_command("genes.csv out") == CommandResult { stdout: scores }
+    expect read_file("out/table.tsv") == "{header}\n{b}\n{a}\n{c}\n{d}\n"
+  })
+}
+
 test "a bad table is refused, with the place of its mistake" with scenarios {
   with_table("gene,level\na,NA\n", () => {
     expect run_command("genes.csv out")
