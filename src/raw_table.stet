@@ -14,6 +14,15 @@ pub spec fn cells_in(text: [u8], separator: u8) -> [List<List<u8>>] {
   csv.table_of(csv.without_bom(text, true), separator)
 }
 
+// The lines of a file, apart from the blank ones.
+pub spec fn lines_in(text: Str) -> [Str] { text.lines().filter(line => line.size > 0) }
+
+// Whether these rows are those lines, each divided at its tabs.
+pub spec fn are_lines_of(rows: [List<Text>], text: Str) -> Bool {
+  rows.size == lines_in(text).size
+    and every at, line in lines_in(text) { rows[at] == line.parts('\t') }
+}
+
 pub fn RawTable.split(text: Str, separator: csv.Separator) -> RawTable {
   claim result.separator == separator
   claim if csv.rows(text, separator) returns table {

@@ -2,7 +2,7 @@
 part proofs/sheet
 
 import csv
-import ./raw_table { RawTable, cells_in }
+import ./raw_table { RawTable, are_lines_of, cells_in, lines_in }
 import ./separators
 
 const byte_order_mark = "\u{feff}"
@@ -101,6 +101,17 @@ pub fn Sheet.parse(text: Str) -> Sheet {
       and is_r_heat_map(table)
       and not separators.is_csv(text) {
     succeeds and result.separator == '\t'
+  }
+
+  // So is one whose quotes break CSV's rules, wherever they are.
+  claim if (csv.rows(text, '\t') fails _)
+      and not separators.is_csv(text)
+      and every line in text.lines() { not line.has('\r') } {
+    every table: List<List<Text>> {
+      if are_lines_of(table, text) and (is_heat_map(table) or is_r_heat_map(table)) {
+        succeeds and result.separator == '\t' and [result.header] + result.rows == table
+      }
+    }
   }
 
   claim if csv.rows(text, separators.choose(text)) returns table and is_heat_map(table) { succeeds }

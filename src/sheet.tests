@@ -149,6 +149,55 @@ test "under a short header, a bad value is named even if every row has one" (see
     == "line 2, column 2: expected a number, but found \"{table[1][1]}\""
 }
 
+// Whatever comes before it, this name breaks CSV's rules.
+const stray_quotes = `5" to 3" end`
+
+// A table whose names have quotes anywhere. One of its labels is `stray_quotes`.
+fn table_with_quotes(numbers: [Text], seed: u32) -> List<List<Text>> {
+  pieces = [`"`, `"`, `"`, `\`, ",", ";", "|", " ", "α", "7"]
+  var rng = random.new(seed), table = marked_table("", numbers, seed)
+  for at, edit row in table {
+    for column, edit cell in row {
+      if at == 0 or column == 0 {
+        cell = List.filled_by(1 + rng.below(4), _ => pieces[rng.below(pieces.size)]).join("")
+      }
+    }
+  }
+
+  table[1 + rng.below(table.size - 1)][0] = stray_quotes
+  table
+}
+
+fn written_plainly(table: [List<Text>], separator: Str, ending: Str = "\n") -> Text {
+  table.map(row => row.join(separator) + ending).join("")
+}
+
+test "a table with tabs and stray quotes has its own numbers, and keeps each line" (seed: u32) {
+  var table = table_with_quotes(["0", "250", "-1.50", " 2e-3"], seed)
+  ordinary = Sheet.parse(written(table, '\t'))
+  if each(false, true) { table[0].remove(0) }
+  mark = each("", "\u{feff}")
+
+  sheet = Sheet.parse(mark + written_plainly(table, "\t", each("\n", "\r\n", "\n\r\n")))
+  expect sheet.values == ordinary.values
+
+  table[1..].reverse()
+  expect sheet.text_in_order(List.filled_by(sheet.values.size, row => row).reversed())
+    == mark + written_plainly(table, "\t")
+}
+
+test "among stray quotes, a bad value is named even if every row has one" (seed: u32) {
+  var table = table_with_quotes([`"1"`, `"2`, "NA", "1,5"], seed)
+  if each(false, true) { table[0].remove(0) }
+  expect complaint(written_plainly(table, "\t", "\n\n"))
+    == "line 3, column 2: expected a number, but found \"{table[1][1]}\""
+}
+
+test "with any other separator, stray quotes are refused" (seed: u32) {
+  table = table_with_quotes(["0", "250", "-1.5"], seed)
+  expect Sheet.parse(written_plainly(table, each(",", ";", "|"))) fails _
+}
+
 test "any label survives being written and read" (first: Text, second: Text) {
   var text = "gene,a\n"
   csv.add_exact_row(edit text, [first, "1"], ',')
