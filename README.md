@@ -36,6 +36,10 @@ With 24 columns on four cores, 2,000 rows take 2 seconds, 10,000 about a minute,
 
 **R's header.** R's `write.table` puts no cell above the labels. A table with tabs is read that way if more than half of its rows have exactly one cell more than the header. Every row then needs that width. The saved header is one cell short too. With any other separator a short header is refused, since `a,1,5` may hold a decimal comma.
 
+**Quotes.** If all of a table's quotes follow CSV's rules, they're read as quoting, and cells are saved with quotes only where they need them. Any other table with tabs, such as one with the label `subunit B"`, is *plain* throughout. Each line is a row, only tabs divide it, and a quote is an ordinary character, so a number in quotes is refused. Its header and rows are saved exactly as they were written. It may have R's header. With any other separator, stray quotes are refused.
+
+There's one limit: stray quotes that happen to pair up by CSV's rules are read as quoting, even across lines. If a table's only quotes are in the label `"open` and, further down, `subunit B"`, then all that's between them becomes one label, with no warning. So check the count of rows that's printed. Reordering can make such a pair too, which matters if you give the saved table to the command again.
+
 ## What's proved
 
 The proofs are about runs that finish. That a run finishes, without running out of memory or stopping on one of the checks below, is only tested.

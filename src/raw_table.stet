@@ -3,8 +3,9 @@ import csv
 
 pub type RawTable {
   pub readonly separator: csv.Separator,
+  pub readonly is_plain: Bool,  // Whether a quote is an ordinary character, and not CSV's quoting.
   pub readonly rows: List<List<Text>>,  // The first is the header.
-  pub readonly lines: List<Size>,       // The line that each row starts on.
+  pub readonly lines: List<Size>,  // The line that each row starts on.
   pub readonly error: csv.ParseError?,  // What stopped the reading after these rows.
 }
   claim @lines.size == @rows.size
@@ -23,8 +24,38 @@ pub spec fn are_lines_of(rows: [List<Text>], text: Str) -> Bool {
     and every at, line in lines_in(text) { rows[at] == line.parts('\t') }
 }
 
+pub spec fn has_no_lone_cr(text: Str) -> Bool {
+  every line in text.lines() { not line.has('\r') }
+}
+
+// A table with tabs is plain throughout if any of its quotes breaks CSV's rules.
 pub fn RawTable.split(text: Str, separator: csv.Separator) -> RawTable {
-  claim result.separator == separator
+  // It's only plain if it has tabs and isn't valid CSV.
+  claim if result.error is none {
+    if csv.rows(text, separator) returns table {
+      not result.is_plain and result.rows == table
+    } else {
+      result.is_plain and separator == '\t'
+    }
+  }
+
+  claim if separator == '\t' and (csv.rows(text, '\t') fails _) and has_no_lone_cr(text) {
+    result.error is none and every table: List<List<Text>> {
+      if are_lines_of(table, text) { table == result.rows }
+    }
+  }
+
+  quoted = split_as_csv(text, separator)
+  if separator != '\t' { return quoted }
+  error = quoted.error else return quoted
+  plain = split_plainly(text)
+
+  // A lone CR stops both readings, and says nothing against the quotes before it.
+  if plain.error is not none and error.kind is :bare_cr { quoted } else { plain }
+}
+
+fn split_as_csv(text: Str, separator: csv.Separator) -> RawTable {
+  claim result.separator == separator and not result.is_plain
   claim if csv.rows(text, separator) returns table {
     result.error is none and result.rows == table
   } else {
@@ -47,14 +78,47 @@ pub fn RawTable.split(text: Str, separator: csv.Separator) -> RawTable {
     invariant csv.has_same_cells(rows, whole[..rows.size])
     invariant whole[rows.size..] == csv.table_of(reader.remaining(), separator)
 
-    has_row = reader.next() catch error { return RawTable { separator, rows, lines, error } }
-    if not has_row { return RawTable { separator, rows, lines, error: none } }
+    has_row = reader.next() catch error {
+      return RawTable { separator, is_plain: false, rows, lines, error }
+    }
+
+    if not has_row {
+      return RawTable { separator, is_plain: false, rows, lines, error: none }
+    }
+
     rows.push(reader.row)
     lines.push(reader.line)
   }
 }
 
-pub fn RawTable.header_size(self) -> Size {
+fn split_plainly(text: Str) -> RawTable {
+  claim result.separator == '\t' and result.is_plain
+  claim (result.error is none) == has_no_lone_cr(text)
+  claim if result.error is none { are_lines_of(result.rows, text) }
+
+  var rows = List<List<Text>>(), lines = List<Size>()
+  for at, line in text.lines() {
+    spec done = text.lines()[..at].filter(each => each.size > 0)
+
+    invariant rows.size == done.size and every k, each in done { rows[k] == each.parts('\t') }
+
+    if line.has('\r') {
+      error = csv.ParseError { line: at + 1, kind: :bare_cr }
+      return RawTable { separator: '\t', is_plain: true, rows, lines, error }
+    }
+
+    if line.is_empty() { continue }
+    rows.push(line.split('\t').map(cell => copy cell))
+    lines.push(at + 1)
+  }
+
+  RawTable { separator: '\t', is_plain: true, rows, lines, error: none }
+}
+
+// Whether it has neither of the forms that only a table with tabs may have.
+pub fn RawTable.is_ordinary(self) -> Bool { not @is_plain and not @has_short_header() }
+
+fn RawTable.header_size(self) -> Size {
   if @rows.is_empty() { 0 } else { @rows[0].size }
 }
 

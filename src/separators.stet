@@ -25,7 +25,7 @@ pub fn choose(text: Str) -> csv.Separator {
   }
 
   tabbed = RawTable.split(text, '\t')
-  if fits(tabbed) and not (tabbed.has_short_header() and is_csv(text)) { return '\t' }
+  if fits(tabbed) and (tabbed.is_ordinary() or not is_csv(text)) { return '\t' }
   if fits(RawTable.split(text, ';')) { return ';' }
   if fits(RawTable.split(text, '|')) { return '|' }
 
@@ -33,8 +33,15 @@ pub fn choose(text: Str) -> csv.Separator {
   if fits(RawTable.split(text, ',')) { return ',' }
 
   // The table will be refused, so this only decides which mistake is reported. The library's guess
-  // doesn't know R's header.
-  if tabbed.has_short_header() { '\t' } else { csv.guess_separator(text) }
+  // only knows ordinary tables.
+  if not tabbed.is_ordinary() and has_columns(tabbed) { '\t' } else { csv.guess_separator(text) }
+}
+
+// Whether it should have several columns, and its separator divides at least half of the rows.
+fn has_columns(table: RawTable) -> Bool {
+  if table.width() < 2 { return false }
+  rows = table.rows[1..]
+  2 * rows.count(row => row.size > 1) >= rows.size
 }
 
 // Whether every row fits a separator other than the tab. Any tabs are then taken to be padding.

@@ -2,7 +2,7 @@
 part proofs/sheet
 
 import csv
-import ./raw_table { RawTable, are_lines_of, cells_in, lines_in }
+import ./raw_table { RawTable, are_lines_of, cells_in, has_no_lone_cr, lines_in }
 import ./separators
 
 const byte_order_mark = "\u{feff}"
@@ -12,6 +12,7 @@ const max_magnitude = 1e100
 
 pub type Sheet {
   separator: csv.Separator,
+  is_plain: Bool,             // If so, no quote was removed from a cell, and none may be added.
   has_byte_order_mark: Bool,  // Without its mark, Excel would garble a label such as TNF-α.
   header: List<Text>,
   rows: List<List<Text>>,  // Cells are written back from this text, so 1.50 stays 1.50.
@@ -62,10 +63,16 @@ Problem is Shown {
 
 fn Cell.place(self) -> Text { "line {@line}, column {@column}" }
 
-// Whether this has the text's header and every one of its rows, in order, and nothing else.
-pub spec fn Sheet.is_read_from(self, text: [u8]) -> Bool {
-  csv.has_same_cells([@header] + @rows, cells_in(text, @separator))
-    and @has_byte_order_mark == text.starts_with(byte_order_mark)
+// Whether this has the text's header and every one of its rows, in order, and nothing else. If it's
+// plain, each of them also gives back its own line.
+pub spec fn Sheet.is_read_from(self, text: Str) -> Bool {
+  @has_byte_order_mark == text.starts_with(byte_order_mark)
+    and if @is_plain {
+      are_lines_of([@header] + @rows, text)
+        and every at, cells in [@header] + @rows { @line(cells) == lines_in(text)[at] + "\n" }
+    } else {
+      csv.has_same_cells([@header] + @rows, cells_in(text, @separator))
+    }
 }
 
 spec fn is_measurement(cell: Str) -> Bool {
@@ -97,6 +104,7 @@ pub fn Sheet.parse(text: Str) -> Sheet {
     succeeds and result.separator == '\t'
   }
 
+  // So is one with R's header, unless it's also a CSV file.
   claim if csv.rows(text, '\t') returns table
       and is_r_heat_map(table)
       and not separators.is_csv(text) {
@@ -104,9 +112,7 @@ pub fn Sheet.parse(text: Str) -> Sheet {
   }
 
   // So is one whose quotes break CSV's rules, wherever they are.
-  claim if (csv.rows(text, '\t') fails _)
-      and not separators.is_csv(text)
-      and every line in text.lines() { not line.has('\r') } {
+  claim if (csv.rows(text, '\t') fails _) and not separators.is_csv(text) and has_no_lone_cr(text) {
     every table: List<List<Text>> {
       if are_lines_of(table, text) and (is_heat_map(table) or is_r_heat_map(table)) {
         succeeds and result.separator == '\t' and [result.header] + result.rows == table
@@ -116,17 +122,29 @@ pub fn Sheet.parse(text: Str) -> Sheet {
 
   claim if csv.rows(text, separators.choose(text)) returns table and is_heat_map(table) { succeeds }
 
-  // A CSV file is never taken for R's table because of the tabs in its cells.
-  claim if succeeds and separators.is_csv(text) { result.header.size == result.rows[0].size }
+  // A CSV file is never taken for R's table or a plain one because of the tabs in its cells.
+  claim if succeeds and separators.is_csv(text) {
+    result.header.size == result.rows[0].size and not result.is_plain
+  }
+
+  claim if succeeds {
+    result.is_plain == RawTable.split(text, separators.choose(text)).is_plain
+  }
 
   claim if succeeds {
     result.is_read_from(text) and result.separator == separators.choose(text)
   }
 
   raw = RawTable.split(text, separators.choose(text))
+  spec tabbed = RawTable.split(text, '\t')
+  spec is_good = tabbed.error is none and (is_heat_map(tabbed.rows) or is_r_heat_map(tabbed.rows))
+  prove if is_good { has_rows_of(tabbed.rows, tabbed.width()) }
+  prove if is_good { separators.ends_in_numbers_at(tabbed.rows, tabbed.width()) }
+  prove if is_good and not separators.is_csv(text) { separators.choose(text) == '\t' }
   values = values_in(raw)
   Sheet {
     separator: raw.separator,
+    is_plain: raw.is_plain,
     has_byte_order_mark: text.starts_with(byte_order_mark),
     header: raw.rows[0],
     rows: raw.rows[1..],
@@ -186,6 +204,7 @@ fn measurements(cells: [Text], line: Size) -> List<F64> {
 
 // A row of cells as a line of the file.
 spec fn Sheet.line(self, cells: [Text]) -> [u8] {
+  if @is_plain { return cells.join("\t") + "\n" }
   csv.format_row(cells, cells.size, @separator) + "\n"
 }
 
@@ -197,8 +216,10 @@ spec fn Sheet.lines(self, order: [Int]) -> [u8] {
   order.flat_map(row => if @rows.get(row) is some(cells) { @line(cells) } else { [] })
 }
 
-// Whether a CSV reader finds in this text the header and then these rows, and nothing else.
+// Whether a CSV reader finds in this text the header and then these rows, and nothing else. A
+// plain table has to be just their lines.
 pub spec fn Sheet.is_reordered_in(self, text: [u8], order: [Int]) -> Bool {
+  if @is_plain { return text == @first_line() + @lines(order) }
   csv.has_same_cells([@header] + @rows_in(order), cells_in(text, @separator))
 }
 
@@ -214,14 +235,25 @@ pub fn Sheet.text_in_order(self, order: [Int]) -> Text {
 
   var text = ""
   if @has_byte_order_mark { text.add(byte_order_mark) }
-  csv.add_exact_row(edit text, @header, @separator, line_ending: :lf)
+  @add_line(edit text, @header)
   for at, row in order {
     invariant text == @first_line() + @lines(order[..at])
 
-    csv.add_exact_row(edit text, @rows[row], @separator, line_ending: :lf)
+    @add_line(edit text, @rows[row])
   }
 
   text
+}
+
+fn Sheet.add_line(self, edit text: Text, cells: [Text]) {
+  claim text == old text + @line(cells)
+
+  if @is_plain {
+    text.add(cells.join("\t"))
+    text.add("\n")
+  } else {
+    csv.add_exact_row(edit text, cells, @separator, line_ending: :lf)
+  }
 }
 
 pub fn Sheet.extension(self) -> Str {

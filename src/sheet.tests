@@ -58,10 +58,47 @@ test "a mistake under a short header is reported with its place" {
     == "line 4: the row has 2 cells, but most rows have 3"
 }
 
+test "one stray quote makes every quote an ordinary character" {
+  label = each(`subunit B"`, `"novel" kinase`, `"subunit B\""`, `"open`)
+  header = each("gene\tlevel", "\"level\"")
+  expect swapped("{header}\n\"x\"\t2\n{label}\t1") == "{header}\n{label}\t1\n\"x\"\t2\n"
+  expect complaint("{header}\nx\t\"2\"\n{label}\t1\n")
+    == "line 2, column 2: expected a number, but found \"\"2\"\""
+  expect Sheet.parse("{header}\n{label}\t16\n\"b\"\t-3\n\"c\"\t12\n").values
+    == [[16.0], [-3.0], [12.0]]
+}
+
+test "with tabs, quotes that all follow CSV's rules are still quoting" {
+  label = "\"two\nlines\tand \"\"quotes\"\"\""
+  expect swapped("gene\tlevel\n{label}\t\"7\"\nx\t2\n") == "gene\tlevel\nx\t2\n{label}\t7\n"
+
+  // This is the limit that README.md gives.
+  expect Sheet.parse("gene\tlevel\n\"open\t1\nB\"\t2\n").rows == [["open\t1\nB", "2"]]
+}
+
+test "a row of the wrong width in a plain table is reported with its line" {
+  expect complaint("g\ta\nB\"\t1\n\n\"x\ty\"\t2\n")
+    == "line 4: the row has 3 cells, but the header has 2"
+  expect complaint("g\ta\tb\n\"open\t1\nx\t2\n")
+    == "line 2: the row has 2 cells, but the header has 3"
+  expect complaint("a\nB\"\t1\n \nx\t2\n") == "line 3: the row has 1 cell, but most rows have 2"
+}
+
+test "a lone CR is refused, whether or not the table is plain" {
+  first = each("x\t\"1\"", "B\"\t1")
+  second = each("y\rz\t2\n", "y\t2\r\r\n", "y\t2\r")
+  expect Sheet.parse("gene\tlevel\n{first}\n{second}") fails :malformed(csv.ParseError {
+    line: 3,
+    kind: :bare_cr,
+  })
+}
+
 test "a CSV file that's padded with tabs keeps its own separator" {
   mark = each(",", ";", "|")
   expect swapped("gene{mark}a\n\"x\ty\"{mark}1\nz{mark}\t2\n")
     == "gene{mark}a\nz{mark}\t2\nx\ty{mark}1\n"
+  expect swapped("\"g\"{mark}\ta\n\"x\"{mark}\t1\ny{mark}\t2\n")
+    == "g{mark}\ta\ny{mark}\t2\nx{mark}\t1\n"
   expect Sheet.parse("gene{mark}a{mark}b\nx{mark}1{mark}\t2\n").values == [[1.0, 2.0]]
   expect complaint("gene{mark}a{mark}b\nx{mark}NA{mark}\t2\n").starts_with("line 2, column 2:")
 }
