@@ -95,7 +95,30 @@ def check(name, genes):
     return old, new
 
 
+def check_forms(genes):
+    """R's header and stray quotes make no difference to the order, the tree or the scores."""
+
+    def run(corner, label):
+        header = "\t".join(corner + [f"{hour} h" for hour in range(COLUMNS)])
+        places = {"\t".join([label.format(at)] + gene): at for at, gene in enumerate(genes)}
+        folder = pathlib.Path(tempfile.mkdtemp(dir="."))
+        (folder / "genes.tsv").write_text("\n".join([header, *places]))
+        command = [os.environ["PROGRAM"], folder / "genes.tsv", folder / "out"]
+        subprocess.run(command, check=True, stdout=subprocess.DEVNULL)
+
+        new_header, *lines = (folder / "out/table.tsv").read_text().splitlines()
+        assert new_header == header and sorted(lines) == sorted(places)
+        others = [(folder / "out" / name).read_text() for name in ("tree.csv", "scores.txt")]
+        return [places[line] for line in lines], others
+
+    ordinary = run(["gene"], "subunit {}")
+    assert run([], "subunit {}") == ordinary
+    assert run(["gene"], '"novel" subunit {}"') == ordinary
+    assert run([], r'"subunit {}\""') == ordinary
+
+
 count = int(sys.argv[1]) if len(sys.argv) > 1 else 2000
 old, new = check("cycling genes", [cycling_gene() for _ in range(count)])
 assert new < old
 check("mostly silent genes", [silent_gene() if at % 5 else cycling_gene() for at in range(count)])
+check_forms([cycling_gene() for _ in range(count)])
