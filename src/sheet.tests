@@ -117,6 +117,16 @@ test "a name may hold more of another separator than its line has of the real on
   expect Sheet.parse(text).values == [[1.5]]
 }
 
+test "the first line is the header, even if it holds numbers" {
+  expect swapped("x,0\ny,1\nz,2\n") == "x,0\nz,2\ny,1\n"
+  expect swapped("0\t2\ny\t1\t1\nz\t2\t2\n") == "0\t2\nz\t2\t2\ny\t1\t1\n"
+}
+
+test "an ambiguous table is refused" {
+  expect complaint("symbol|id,level\nTP53|7157,1\n")
+    == "line 2, column 2: expected a number, but found \"7157,1\""
+}
+
 test "a decimal comma isn't taken for the separator" {
   expect complaint("gene|level, mean\na|1,9\nb|2,1\nc|9,5\n")
     == "line 2, column 2: expected a number, but found \"1,9\""
