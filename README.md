@@ -44,7 +44,8 @@ There's one limit: stray quotes that happen to pair up by CSV's rules are read a
 
 The proofs are about runs that finish. That a run finishes, without running out of memory or stopping on one of the checks below, is only tested.
 
-- **The table.** Read as CSV, the new table has your file's header and then each of its rows exactly once, with every cell's text unchanged. The numbers that are clustered and scored are those in each row's own cells. The parser accepts every CSV table that has a header and at least one row, all of one width, with a label and then numbers from -1e100 to 1e100. All of this is for the separator that was chosen. Such a table with tabs is always split at its tabs. That a comma, a semicolon or a bar is chosen rightly is only tested.
+- **The table.** Read as CSV, the new table has your file's header and then each of its rows exactly once, with every cell's text unchanged. A plain table has those lines themselves, byte for byte, and a table is only taken as plain if it's split at tabs and isn't valid CSV that way. The numbers that are clustered and scored are those in each row's own cells. The parser accepts every CSV table that has a header and at least one row, all of one width, with a label and then numbers from -1e100 to 1e100. All of this is for the separator that was chosen.
+- **Tabs.** Such a table with tabs is always accepted and split at its tabs. So is one with R's header, and a plain one that has no lone CR, unless a comma, a semicolon or a bar also makes every row as wide as the header and end in a number. A file like that is never read in either of those two forms. That the right one of those three separators is chosen is only tested.
 - **The tree.** It's the one that Python gave for those numbers, with some branches flipped. Each cluster keeps its rows and its height, and its rows are side by side.
 - **No other flips are better,** for a tree of any size, when the differences between neighbors are added up branch by branch, rounding each time. The command uses those best flips unless their score is no lower than the old order's. A score adds the same differences but rounds only once, so in a near tie another order could score lower by rounding alone. That this gap is tiny beside the whole score is only tested. With one huge outlier, such as 1e20, it can hide all that the other rows would gain.
 - **The scores** are those of the old order and of the saved one, and each adds every pair of neighboring rows once. The proof stops at the distance between two rows, and at the library call that does the adding.
@@ -63,5 +64,6 @@ The proofs are about runs that finish. That a run finishes, without running out 
 - That a distance is the Euclidean one, and the same in both directions, and that a score's sum is exact.
 - That rounding hides no better order, in tables without such an outlier. The result is compared with every flip on up to 9 rows, with a plain search on 40, with a known best order on 100, and with turning over each single cluster on 2,000.
 - Choosing any separator but the tab, that a number such as 1,5 isn't cut in two, and the messages for a bad table.
+- That a table with R's header, or a plain one, gets the same order, tree and scores as an ordinary one. A script compares them on 2,000 rows.
 - Writing the coordinates and the scores as text. A script checks all three files against the old module on 2,000 rows.
 - That the folder appears whole or not at all, and that an existing one is refused.
