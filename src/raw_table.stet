@@ -69,12 +69,10 @@ fn split_as_csv(text: Str, separator: csv.Separator) -> RawTable {
   loop {
     spec whole = cells_in(text, separator)
 
-    invariant reader.separator_byte() == separator and not reader.is_exact()
     invariant not reader.has_failed() and reader.names.size == 0 and reader.max_cells == limit
     invariant csv.is_table(csv.without_bom(text, true), separator, limit)
       == csv.is_table(reader.remaining(), separator, limit)
 
-    invariant rows.size == lines.size and rows.size <= whole.size
     invariant csv.has_same_cells(rows, whole[..rows.size])
     invariant whole[rows.size..] == csv.table_of(reader.remaining(), separator)
 

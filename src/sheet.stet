@@ -136,11 +136,14 @@ pub fn Sheet.parse(text: Str) -> Sheet {
   }
 
   raw = RawTable.split(text, separators.choose(text))
+
+  // A good table with tabs has a number at the end of each row, which is what gets the tab chosen.
   spec tabbed = RawTable.split(text, '\t')
   spec is_good = tabbed.error is none and (is_heat_map(tabbed.rows) or is_r_heat_map(tabbed.rows))
   prove if is_good { has_rows_of(tabbed.rows, tabbed.width()) }
   prove if is_good { separators.ends_in_numbers_at(tabbed.rows, tabbed.width()) }
   prove if is_good and not separators.is_csv(text) { separators.choose(text) == '\t' }
+
   values = values_in(raw)
   Sheet {
     separator: raw.separator,
@@ -165,8 +168,6 @@ fn values_in(raw: RawTable) -> List<List<F64>> {
 
   var values = List<List<F64>>()
   for at in 1..raw.rows.size {
-    invariant every done in 1..at { is_row(raw.rows[done], width) }
-
     cells = raw.rows[at]
     if cells.size != width {
       if raw.has_short_header() {
