@@ -113,6 +113,8 @@ fn split_plainly(text: Str) -> RawTable {
   RawTable { separator: '\t', is_plain: true, rows, lines, error: none }
 }
 
+pub fn RawTable.into_rows(take self) -> List<List<Text>> { @rows }
+
 // Whether it has neither of the forms that only a table with tabs may have.
 pub fn RawTable.is_ordinary(self) -> Bool { not @is_plain and not @has_short_header() }
 

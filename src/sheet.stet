@@ -145,14 +145,11 @@ pub fn Sheet.parse(text: Str) -> Sheet {
   prove if is_good and not separators.is_csv(text) { separators.choose(text) == '\t' }
 
   values = values_in(raw)
-  Sheet {
-    separator: raw.separator,
-    is_plain: raw.is_plain,
-    has_byte_order_mark: text.starts_with(byte_order_mark),
-    header: raw.rows[0],
-    rows: raw.rows[1..],
-    values,
-  }
+  has_byte_order_mark = text.starts_with(byte_order_mark)
+  (separator, is_plain) = (raw.separator, raw.is_plain)
+  var rows = raw.into_rows()
+  header = rows.remove(0)
+  Sheet { separator, is_plain, has_byte_order_mark, header, rows, values }
 }
 
 // Reads the numbers in each row, or fails with the mistake that comes first in the file.
