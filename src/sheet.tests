@@ -1,7 +1,11 @@
 import random
 import tasks
 
-fn swapped(text: Str) -> Text { Sheet.parse(text).text_in_order([1, 0]) }
+// The table as it's saved with its rows in the opposite order.
+fn swapped(text: Str) -> Text {
+  sheet = Sheet.parse(text)
+  sheet.text_in_order(List.filled_by(sheet.values.size, row => row).reversed())
+}
 
 fn complaint(text: Str) -> Text {
   _ = Sheet.parse(text) catch problem { return problem.text() }
@@ -37,6 +41,7 @@ test complaint {
 }
 
 test "a header of one cell may be short, even if it's empty" {
+  expect swapped("l\n\t2") == "l\n\t2\n"
   expect swapped("\"level\"\r\n\"a\"\t1\r\n\"b\"\t2\r\n") == "level\nb\t2\na\t1\n"
   expect swapped("\"\"\na\t1\nb\t2\n") == "\"\"\nb\t2\na\t1\n"
 }
