@@ -2,6 +2,7 @@
 part proofs/sheet
 
 import csv
+import ./method { Method }
 import ./raw_table { RawTable, are_lines_of, cells_in, has_no_lone_cr, lines_in }
 import ./separators
 
@@ -42,6 +43,7 @@ pub type Problem =
   | unlike_most_rows(line: Size, found: Size, expected: Size)
   | not_a_number(Cell)
   | too_large(Cell)
+  | negative(Cell)
 
 pub data Cell { line: Size, column: Size, text: Text }
 
@@ -57,6 +59,7 @@ Problem is Shown {
         "line {line}: the row has {found.with_noun("cell", "cells")}, but most rows have {expected}"
       :not_a_number(cell) => "{cell.place()}: expected a number, but found \"{cell.text}\""
       :too_large(cell) => "{cell.place()}: {cell.text} isn't between -1e100 and 1e100"
+      :negative(cell) => "{cell.place()}: {cell.text} is negative, which --log2 doesn't allow"
     }
   }
 }
@@ -75,38 +78,48 @@ pub spec fn Sheet.is_read_from(self, text: Str) -> Bool {
     }
 }
 
-spec fn is_measurement(cell: Str) -> Bool {
-  cell.trim().to_float() is some(value) and value.abs() <= 1e100
+// Whether the method can compare these rows.
+pub spec fn Sheet.suits(self, method: Method) -> Bool {
+  every row in @values {
+    not method.log2 or every value in row { value >= 0.0 }
+  }
 }
 
-spec fn is_row(cells: [Text], width: Int) -> Bool {
-  cells.size == width and every column in 1..cells.size { is_measurement(cells[column]) }
+spec fn is_measurement(cell: Str, method: Method) -> Bool {
+  cell.trim().to_float() is some(value)
+    and value.abs() <= 1e100
+    and (value >= 0.0 or not method.log2)
+}
+
+spec fn is_row(cells: [Text], width: Int, method: Method) -> Bool {
+  cells.size == width and every column in 1..cells.size { is_measurement(cells[column], method) }
 }
 
 // A header and at least one row. Each row has this many cells: a label and at least one
 // measurement.
-spec fn has_rows_of(table: [List<Text>], width: Int) -> Bool {
-  table.size >= 2 and width >= 2 and every at in 1..table.size { is_row(table[at], width) }
+spec fn has_rows_of(table: [List<Text>], width: Int, method: Method) -> Bool {
+  table.size >= 2 and width >= 2 and every at in 1..table.size { is_row(table[at], width, method) }
 }
 
-spec fn is_heat_map(table: [List<Text>]) -> Bool {
-  table.size > 0 and has_rows_of(table, table[0].size)
+spec fn is_heat_map(table: [List<Text>], method: Method) -> Bool {
+  table.size > 0 and has_rows_of(table, table[0].size, method)
 }
 
 // R's write.table puts no cell above the labels.
-spec fn is_r_heat_map(table: [List<Text>]) -> Bool {
-  table.size > 0 and has_rows_of(table, table[0].size + 1)
+spec fn is_r_heat_map(table: [List<Text>], method: Method) -> Bool {
+  table.size > 0 and has_rows_of(table, table[0].size + 1, method)
 }
 
-pub fn Sheet.parse(text: Str) -> Sheet {
+// What the method can't compare is a mistake like any other, so that the first is reported.
+pub fn Sheet.parse(text: Str, method: Method = Method {}) -> Sheet {
   // A TSV file is split at its tabs, whatever its labels and its header hold.
-  claim if csv.rows(text, '\t') returns table and is_heat_map(table) {
+  claim if csv.rows(text, '\t') returns table and is_heat_map(table, method) {
     succeeds and result.separator == '\t'
   }
 
   // So is one with R's header, unless it's also a CSV file.
   claim if csv.rows(text, '\t') returns table
-      and is_r_heat_map(table)
+      and is_r_heat_map(table, method)
       and not separators.is_csv(text) {
     succeeds and result.separator == '\t'
   }
@@ -114,13 +127,16 @@ pub fn Sheet.parse(text: Str) -> Sheet {
   // So is one whose quotes break CSV's rules, wherever they are.
   claim if (csv.rows(text, '\t') fails _) and not separators.is_csv(text) and has_no_lone_cr(text) {
     every table: List<List<Text>> {
-      if are_lines_of(table, text) and (is_heat_map(table) or is_r_heat_map(table)) {
+      if are_lines_of(table, text)
+          and (is_heat_map(table, method) or is_r_heat_map(table, method)) {
         succeeds and result.separator == '\t' and [result.header] + result.rows == table
       }
     }
   }
 
-  claim if csv.rows(text, separators.choose(text)) returns table and is_heat_map(table) { succeeds }
+  claim if csv.rows(text, separators.choose(text)) returns table and is_heat_map(table, method) {
+    succeeds
+  }
 
   // A CSV file is never taken for R's table or a plain one because of the tabs in its cells.
   claim if succeeds and separators.is_csv(text) {
@@ -135,16 +151,19 @@ pub fn Sheet.parse(text: Str) -> Sheet {
     result.is_read_from(text) and result.separator == separators.choose(text)
   }
 
+  claim if succeeds { result.suits(method) }
+
   raw = RawTable.split(text, separators.choose(text))
 
   // A good table with tabs has a number at the end of each row, which is what gets the tab chosen.
   spec tabbed = RawTable.split(text, '\t')
-  spec is_good = tabbed.error is none and (is_heat_map(tabbed.rows) or is_r_heat_map(tabbed.rows))
-  prove if is_good { has_rows_of(tabbed.rows, tabbed.width()) }
+  spec is_good = tabbed.error is none
+    and (is_heat_map(tabbed.rows, method) or is_r_heat_map(tabbed.rows, method))
+  prove if is_good { has_rows_of(tabbed.rows, tabbed.width(), method) }
   prove if is_good { separators.ends_in_numbers_at(tabbed.rows, tabbed.width()) }
   prove if is_good and not separators.is_csv(text) { separators.choose(text) == '\t' }
 
-  values = values_in(raw)
+  values = values_in(raw, method)
   has_byte_order_mark = text.starts_with(byte_order_mark)
   (separator, is_plain) = (raw.separator, raw.is_plain)
   var rows = raw.into_rows()
@@ -153,8 +172,8 @@ pub fn Sheet.parse(text: Str) -> Sheet {
 }
 
 // Reads the numbers in each row, or fails with the mistake that comes first in the file.
-fn values_in(raw: RawTable) -> List<List<F64>> {
-  claim succeeds == (raw.error is none and has_rows_of(raw.rows, raw.width()))
+fn values_in(raw: RawTable, method: Method) -> List<List<F64>> {
+  claim succeeds == (raw.error is none and has_rows_of(raw.rows, raw.width(), method))
   claim if succeeds {
     result.size + 1 == raw.rows.size
       and every at, numbers in result { are_read_from(numbers, raw.rows[at + 1]) }
@@ -174,7 +193,7 @@ fn values_in(raw: RawTable) -> List<List<F64>> {
       fail Problem.wrong_width(raw.lines[at], cells.size, width)
     }
 
-    values.push(measurements(cells, raw.lines[at]))
+    values.push(measurements(cells, raw.lines[at], method))
   }
 
   if raw.error is some(error) { fail Problem.malformed(error) }
@@ -183,10 +202,10 @@ fn values_in(raw: RawTable) -> List<List<F64>> {
 }
 
 // Reads every cell but the first, which is the label.
-fn measurements(cells: [Text], line: Size) -> List<F64> {
+fn measurements(cells: [Text], line: Size, method: Method) -> List<F64> {
   proved require cells.size > 0
   claim if succeeds { are_read_from(result, cells) }
-  claim succeeds == every at in 1..cells.size { is_measurement(cells[at]) }
+  claim succeeds == every at in 1..cells.size { is_measurement(cells[at], method) }
 
   var values = List<F64>()
   for at in 1..cells.size {
@@ -194,6 +213,7 @@ fn measurements(cells: [Text], line: Size) -> List<F64> {
     value =
       text.trim().to_float() else fail Problem.not_a_number(Cell { line, column: at + 1, text })
     if value.abs() > max_magnitude { fail Problem.too_large(Cell { line, column: at + 1, text }) }
+    if method.log2 and value < 0.0 { fail Problem.negative(Cell { line, column: at + 1, text }) }
     values.push(value)
   }
 

@@ -7,8 +7,8 @@ fn swapped(text: Str) -> Text {
   sheet.text_in_order(List.filled_by(sheet.values.size, row => row).reversed())
 }
 
-fn complaint(text: Str) -> Text {
-  _ = Sheet.parse(text) catch problem { return problem.text() }
+fn complaint(text: Str, method: Method = Method {}) -> Text {
+  _ = Sheet.parse(text, method) catch problem { return problem.text() }
   "accepted"
 }
 
@@ -112,6 +112,22 @@ test "the first mistake in the file is the one that's reported" {
   expect complaint("gene,a\nx,NA\ny\",1\n").starts_with("line 2, column 2:")
   expect complaint("gene,a\nx,NA\ny\n").starts_with("line 2, column 2:")
   expect complaint("gene\",a\nx,NA\n") == "line 1: an unquoted cell contains a quote"
+}
+
+test "a negative value has no logarithm, and is reported in its turn" {
+  log2 = Method { log2: true }
+  expect complaint("gene,early,late\na,1,2\nb,3,-0.5\nc,NA,4\n", log2)
+    == "line 3, column 3: -0.5 is negative, which --log2 doesn't allow"
+  expect complaint("a\tb\n\nB\"\t-5e-324\t1\n", log2).starts_with("line 3, column 2: -5e-324 is")
+  expect complaint("gene,a,b\nx,NA,-1\n", log2).starts_with("line 2, column 2: expected")
+
+  later = each("NA\n", "1e101\n", "1\ny\n", "1\ny\",1,2\n")
+  expect complaint("gene,a,b\nx,-1,{later}", log2).starts_with("line 2, column 2: -1 is negative")
+}
+
+test "minus zero isn't negative" {
+  expect Sheet.parse("gene,a,b,c\nx,-0,-0.00,-1e-400\n", Method { log2: true }).values
+    == [[0.0, 0.0, 0.0]]
 }
 
 test "a name may hold more of another separator than its line has of the real one" {

@@ -1,0 +1,21 @@
+// How a row's measurements become the numbers that are compared.
+
+pub data Method {
+  log2: Bool = false,  // Each value x is compared as log2(x + 1).
+}
+
+// Whether the values are compared just as they were given.
+pub fn Method.changes_nothing(self) -> Bool { not @log2 }
+
+// A row's values, after any logarithm.
+pub fn Method.levels(self, row: [F64]) -> List<F64> {
+  if @log2 { row.map(value => log2_of_one_plus(value)) } else { copy row }
+}
+
+const ln_2 = 0.6931471805599453
+
+// Adding 1 would round away a small value's digits, so those go through log1p. The others don't,
+// so that a count such as 7 gives exactly 3.
+fn log2_of_one_plus(value: F64) -> F64 {
+  if value < 1.0 { value.log1p() / ln_2 } else { (value + 1.0).log2() }
+}
