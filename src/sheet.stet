@@ -220,6 +220,56 @@ fn measurements(cells: [Text], line: Size, method: Method) -> List<F64> {
   values
 }
 
+// Whether the two tables differ in nothing but their numbers.
+pub spec fn Sheet.has_form_of(self, other: Sheet) -> Bool {
+  @separator == other.separator
+    and @is_plain == other.is_plain
+    and @has_byte_order_mark == other.has_byte_order_mark
+    and @header == other.header
+    and @rows.size == other.rows.size
+    and every at, cells in @rows {
+      cells.size == other.rows[at].size and cells[0] == other.rows[at][0]
+    }
+}
+
+// The same table with other numbers in it.
+pub fn Sheet.with_values(self, take values: List<List<F64>>) -> Sheet {
+  require values.size == @values.size, every at, row in values { row.size == @values[at].size }
+  claim result.has_form_of(self) and identical(result.values, old values)
+
+  rows = List.filled_by(@rows.size, at => cells_of(@rows[at][0], values[at]))
+  Sheet {
+    separator: @separator,
+    is_plain: @is_plain,
+    has_byte_order_mark: @has_byte_order_mark,
+    header: @header,
+    rows,
+    values,
+  }
+}
+
+fn cells_of(label: Str, values: [F64]) -> List<Text> {
+  claim are_read_from(values, result) and result[0] == label
+
+  var cells: List<Text> = [label]
+  for value in values { cells.push(exact_text(value)) }
+  cells
+}
+
+// The shortest text that reads back as this very number.
+fn exact_text(value: F64) -> Text {
+  claim identical(result.trim().to_float(), some(value)) and value.abs() <= 1e100
+
+  // Interpolation leaves out a zero's sign.
+  text: Text = if value.bits() == (-0.0).bits() { "-0" } else { "{value}" }
+  read = text.trim().to_float() else panic("a compared value is finite")
+  if read.bits() != value.bits() or value.abs() > max_magnitude {
+    panic("a compared value reads back exactly")
+  }
+
+  text
+}
+
 // A row of cells as a line of the file.
 spec fn Sheet.line(self, cells: [Text]) -> [u8] {
   if @is_plain { return cells.join("\t") + "\n" }

@@ -273,6 +273,29 @@ test "any label survives being written and read" (first: Text, second: Text) {
   expect csv.rows(swapped(text), ',') == [["gene", "a"], [second, "2"], [first, "1"]]
 }
 
+// The table as it's saved with each of its numbers halved, and its rows in the opposite order.
+fn halved(text: Str) -> Text {
+  sheet = Sheet.parse(text)
+  halves = sheet.with_values(sheet.values.map(row => row.map(value => value / 2.0)))
+  halves.text_in_order(List.filled_by(sheet.values.size, row => row).reversed())
+}
+
+test halved {
+  "gene,a,b\n007,1.50, 4\n\"x,y\",-1E3,0\n"  => "gene,a,b\n\"x,y\",-500,0\n007,0.75,2\n"
+  "\u{feff}gene;a\r\nTNF-α;1\r\n;2\r\n"      => "\u{feff}gene;a\n;1\nTNF-α;0.5\n"
+  "\"a\"\t\"b\"\n\"x\"\t2\t4\n\"y\"\t6\t8\n" => "a\tb\ny\t3\t4\nx\t1\t2\n"
+  "\"a\"\n\"x\"\t2\nsubunit B\"\t4\n"        => "\"a\"\nsubunit B\"\t2\n\"x\"\t1\n"
+}
+
+test "any number that's put in a table reads back exactly" (bits: u64, fraction: u32) {
+  value = each(F64.from_bits(bits), F64(fraction) / 7e8, 5e-324, 1e100, 0.1 + 0.2, 0.0)
+  if not (value.abs() <= 1e100) { return }
+
+  sheet = Sheet.parse("gene,a,b\nx,1,2\n").with_values([[value, -value]])
+  expect Sheet.parse(sheet.text_in_order([0])).values[0].map(read => read.bits())
+    == [value.bits(), (-value).bits()]
+}
+
 test "damaged input doesn't hang or panic" (position: u16, new_byte: u8?) {
   var input = copy "gene,a,b\r\n\"x,\"\"y\",1.5,-2e3\nz,0,7\n".bytes
   index = Int(position) % input.size
