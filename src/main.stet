@@ -1,4 +1,4 @@
-// heatorder TABLE OUT
+// heatorder TABLE OUT [--log2]
 //
 // Clusters a heat map's rows with the old Python module, flips the tree's branches to put similar
 // rows side by side, and saves the table, the tree's coordinates and both scores.
@@ -7,6 +7,8 @@ import error
 import file_trees
 import io
 import system
+import ./comparison { Comparison }
+import ./method { Method }
 import ./old_module
 import ./ordering
 import ./results
@@ -16,6 +18,7 @@ import ./sheet { Sheet }
 data Options {
   input: cli.File,  // a CSV or TSV file with a header, and a label and numbers in each row
   out: cli.File,    // a new folder for the results
+  log2: Bool,       // compare each value x as log2(x + 1), and refuse a negative one
 }
 
 Options is cli.Cli { input as "TABLE", out as "OUT" }
@@ -33,9 +36,9 @@ claim before file_trees.save_tree_with(_, options, _) {
 
 data Failure { message: Text }
 
-fn read_sheet(file: cli.File) -> Sheet {
+fn read_sheet(file: cli.File, method: Method) -> Sheet {
   text = io.read_text(file.path()) catch e { fail Failure { message: "{e.unquoted()}" } }
-  Sheet.parse(text) catch problem { fail Failure { message: "{file.text()}: {problem}" } }
+  Sheet.parse(text, method) catch problem { fail Failure { message: "{file.text()}: {problem}" } }
 }
 
 fn save_failure(out: cli.File, cause: error.Error) -> Failure {
@@ -43,29 +46,36 @@ fn save_failure(out: cli.File, cause: error.Error) -> Failure {
 }
 
 fn run(options: Options) {
-  // What's saved is the file that was read, with Python's tree of its values, improved.
-  claim before results.save(folder, input, best) {
+  // What's saved is the file that was read, compared as the options ask, with Python's tree of the
+  // compared values, improved.
+  claim before results.save(folder, comparison, best) {
     folder == options.out.path()
+      and comparison.method.log2 == options.log2
       and (any io.read_text(path, _) returned text {
-        path == options.input.path() and input.is_read_from(text)
+        path == options.input.path() and comparison.input.is_read_from(text)
       })
       and any old_module.tree_of(rows) returned old_tree {
-        identical(rows, input.values) and identical(best, ordering.improve(old_tree, input.values))
+        identical(rows, comparison.values())
+          and identical(best, ordering.improve(old_tree, comparison.values()))
       }
   }
 
   claim if succeeds {
-    any results.save(_, _, best) returned _ { io.printed() == results.summary(best) }
+    any results.save(_, comparison, best) returned _ {
+      io.printed() == results.summary(comparison, best)
+    }
   }
 
-  input = read_sheet(options.input)
+  method = Method { log2: options.log2 }
+  input = read_sheet(options.input, method)
   results.check_can_save(options.out.path()) catch e { fail save_failure(options.out, e) }
 
-  old_tree = old_module.tree_of(input.values) catch e { fail Failure { message: "{e}" } }
-  best = ordering.improve(old_tree, input.values)
-  results.save(options.out.path(), input, best) catch e { fail save_failure(options.out, e) }
+  comparison = Comparison.of(input, method)
+  old_tree = old_module.tree_of(comparison.values()) catch e { fail Failure { message: "{e}" } }
+  best = ordering.improve(old_tree, comparison.values())
+  results.save(options.out.path(), comparison, best) catch e { fail save_failure(options.out, e) }
 
-  io.write_stdout(results.summary(best)) catch e {
+  io.write_stdout(results.summary(comparison, best)) catch e {
     fail Failure { message: "the results were saved, but the scores couldn't be printed: {e}" }
   }
 }

@@ -31,6 +31,7 @@ test "the table, its tree and both scores are saved" with scenarios {
     expect run_command("genes.csv out") == CommandResult { stdout: scores }
     expect read_file("out/scores.txt") == scores
     expect read_file("out/table.csv") == "gene,early,late\nb,-3,4.0\na,0,0\nc,12,0\nd,16,0\n"
+    expect read_file("out/compared.csv") is none
     expect read_file("out/tree.csv") == """
       first_row,last_row,height,upper_position,upper_height,lower_position,lower_height
       3,4,4,3,0,4,0
@@ -65,6 +66,46 @@ test "a table with stray quotes is saved as it was written" with scenarios {
   with_table("{header}\r\n{d}\r\n{b}\r\n\r\n{c}\r\n{a}\r\n", () => {
     expect run_command("genes.csv out") == CommandResult { stdout: scores }
     expect read_file("out/table.tsv") == "{header}\n{b}\n{a}\n{c}\n{d}\n"
+  })
+}
+
+// What's printed: these lines, and then the two scores.
+fn summary(first_lines: Str, old_score: Str, new_score: Str) -> CommandResult {
+  stdout = """
+    {first_lines}
+    Clustering: average linkage of Euclidean distances
+    Score: sum of the Euclidean distances between neighboring rows
+    Old score, with branches ordered by average value: {old_score}
+    New score, with optimal leaf ordering: {new_score}
+
+    """
+  CommandResult { stdout }
+}
+
+const counts = "gene,early,late\nd,65535,0\nb,-0,15\nc,4095,0\na,3,1\n"
+
+test "--log2 compares logarithms, and saves them beside the table's own cells" with scenarios {
+  with_table(counts, () => {
+    printed = summary("Rows: 4\nValues: log2(x + 1)", "20.254662", "17.655427")
+    expect run_command("genes.csv out --log2") == printed
+    expect read_file("out/scores.txt") == printed.stdout
+    expect read_file("out/table.csv") == "gene,early,late\nb,-0,15\na,3,1\nc,4095,0\nd,65535,0\n"
+    expect read_file("out/compared.csv") == "gene,early,late\nb,0,4\na,2,1\nc,12,0\nd,16,0\n"
+
+    expect run_command("out/compared.csv again") == summary("Rows: 4", "20.254662", "17.655427")
+
+    // The rows are in the input's order, on which a height's last digit can depend.
+    write_file("logs.csv", "gene,early,late\nd,16,0\nb,0,4\nc,12,0\na,2,1\n")
+    expect run_command("logs.csv by_hand").exit_code == 0
+    expect read_file("by_hand/tree.csv") == read_file("out/tree.csv")
+  })
+}
+
+test "--log2 refuses a negative value, and nothing is saved" with scenarios {
+  with_table("gene,early,late\na,1,2\nb,3,-0.5\nc,NA,4\n", () => {
+    expect run_command("genes.csv out --log2")
+      == refusal("genes.csv: line 3, column 3: -0.5 is negative, which --log2 doesn't allow")
+    expect read_file("out/table.csv") is none
   })
 }
 
@@ -117,6 +158,10 @@ test "a folder that can't be made is reported before the clustering" with scenar
 
 test "whatever fails, the results are all there or none are" with scenarios {
   with_table(genes, () => check_all_or_nothing("genes.csv out"))
+}
+
+test "whatever fails, the compared file comes with the others or not at all" with scenarios {
+  with_table(counts, () => check_all_or_nothing("genes.csv out --log2"))
 }
 
 test "two runs that name the same folder don't mix their results" with scenarios {

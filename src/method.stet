@@ -7,8 +7,16 @@ pub data Method {
 // Whether the values are compared just as they were given.
 pub fn Method.changes_nothing(self) -> Bool { not @log2 }
 
-// A row's values, after any logarithm.
+// Whether these levels are the row's values, after any logarithm.
+pub spec fn Method.has_levels(self, row: [F64], levels: [F64]) -> Bool {
+  levels.size == row.size and every at, value in row {
+    identical(levels[at], if @log2 { log2_of_one_plus(value) } else { value })
+  }
+}
+
 pub fn Method.levels(self, row: [F64]) -> List<F64> {
+  claim @has_levels(row, result)
+
   if @log2 { row.map(value => log2_of_one_plus(value)) } else { copy row }
 }
 
@@ -17,5 +25,6 @@ const ln_2 = 0.6931471805599453
 // Adding 1 would round away a small value's digits, so those go through log1p. The others don't,
 // so that a count such as 7 gives exactly 3.
 fn log2_of_one_plus(value: F64) -> F64 {
+  if value == 0.0 { return 0.0 }  // This includes -0, whose sign log1p would keep.
   if value < 1.0 { value.log1p() / ln_2 } else { (value + 1.0).log2() }
 }

@@ -1,6 +1,6 @@
 test "a count that's one below a power of two has a whole logarithm" {
   for power in 0..=53 { expect log2_of_one_plus(F64((1 << power) - 1)) == F64(power) }
-  expect log2_of_one_plus(-0.0) == 0.0
+  expect log2_of_one_plus(-0.0).bits() == 0
 }
 
 // The expected values were worked out to 400 digits by Python's decimal module.

@@ -2,14 +2,13 @@
 import file_trees
 import printf
 import system
+import ./comparison { Comparison }
 import ./drawing
 import ./ordering { Ordering }
-import ./sheet { Sheet }
 
 // Both scores, with what a methods section has to say about them.
-pub fn summary(ordering: Ordering) -> Text {
-  """
-    Rows: {ordering.tree.row_count()}
+pub fn summary(comparison: Comparison, ordering: Ordering) -> Text {
+  "Rows: {ordering.tree.row_count()}\n" + method_lines(comparison) + """
     Clustering: average linkage of Euclidean distances
     Score: sum of the Euclidean distances between neighboring rows
     Old score, with branches ordered by average value: {rounded(ordering.old_score)}
@@ -18,19 +17,25 @@ pub fn summary(ordering: Ordering) -> Text {
     """
 }
 
+fn method_lines(comparison: Comparison) -> Text {
+  if comparison.method.log2 { "Values: log2(x + 1)\n" } else { "" }
+}
+
 fn rounded(score: F64) -> Text { printf.format_double(score, 'g', 8) }
 
 // Makes a new folder. It appears whole or not at all, so a tree is never left beside a table from
 // another run.
-pub fn save(folder: Path, input: Sheet, ordering: Ordering) {
-  proved require ordering.tree.row_count() == input.values.size
+pub fn save(folder: Path, comparison: Comparison, ordering: Ordering) {
+  proved require ordering.tree.row_count() == comparison.input.values.size
 
-  // The three files all describe this table in this order.
+  // The files all describe this table in this order.
   claim before add_text(_, name, text) {
     match name {
       "tree.csv" => text == drawing.as_csv(ordering.tree)
-      "scores.txt" => text == summary(ordering)
-      else => input.is_reordered_in(text, ordering.tree.order())
+      "scores.txt" => text == summary(comparison, ordering)
+      "compared.csv" | "compared.tsv" =>
+        comparison.changed is some(table) and table.is_reordered_in(text, ordering.tree.order())
+      else => comparison.input.is_reordered_in(text, ordering.tree.order())
     }
   }
 
@@ -41,12 +46,22 @@ pub fn save(folder: Path, input: Sheet, ordering: Ordering) {
       and any add_text(_, name, _) returned _ { name == "table.csv" or name == "table.tsv" }
   }
 
+  claim if succeeds and not comparison.method.changes_nothing() {
+    any add_text(_, name, _) returned _ { name == "compared.csv" or name == "compared.tsv" }
+  }
+
   claim never uses file_trees.TreeWriter.add_file except [add_text]
 
+  input = comparison.input
+  order = ordering.tree.order()
   file_trees.save_tree_with(folder, folder_options(), (edit writer) => {
-    add_text(edit writer, "table.{input.extension()}", input.text_in_order(ordering.tree.order()))
+    add_text(edit writer, "table.{input.extension()}", input.text_in_order(order))
+    if comparison.changed is some(table) {
+      add_text(edit writer, "compared.{table.extension()}", table.text_in_order(order))
+    }
+
     add_text(edit writer, "tree.csv", drawing.as_csv(ordering.tree))
-    add_text(edit writer, "scores.txt", summary(ordering))
+    add_text(edit writer, "scores.txt", summary(comparison, ordering))
   })
 }
 
