@@ -1,30 +1,61 @@
 // The biologist's table, and beside it the numbers that its rows are compared by.
 import ./method { Method }
+import ./scaling { is_flat, z_scores }
 import ./sheet { Sheet }
 
 pub type Comparison {
   pub readonly input: Sheet,
   pub readonly method: Method,
   pub readonly changed: Sheet?,  // The table with the compared numbers, if there's an option.
+  pub readonly unscaled: List<List<F64>>?,  // If they're z-scores, the values that they came from.
 }
-  claim (@changed is none) == @method.changes_nothing()
+  claim (@changed is none) == @method.changes_nothing() and (@unscaled is not none) == @method.scale
 
   // Each of its rows has the label of the same row of the input, and is worked out from that row.
   claim if @changed is some(table) {
     table.has_form_of(@input)
-      and every at, row in @input.values { @method.has_levels(row, table.values[at]) }
+      and if @unscaled is some(levels) {
+        are_levels_of(levels, @input, @method) and are_z_scores_of(table.values, levels)
+      } else {
+        are_levels_of(table.values, @input, @method)
+      }
   }
+
+spec fn are_levels_of(levels: [List<F64>], input: Sheet, method: Method) -> Bool {
+  levels.size == input.values.size
+    and every at, row in input.values { method.has_levels(row, levels[at]) }
+}
+
+spec fn are_z_scores_of(scores: [List<F64>], levels: [List<F64>]) -> Bool {
+  scores.size == levels.size and every at, row in levels {
+    (z_scores(row) returns _) and identical(scores[at], z_scores(row))
+  }
+}
 
 pub fn Comparison.of(take input: Sheet, method: Method) -> Comparison {
   proved require input.suits(method)
   claim identical(result.input, old input) and result.method == method
 
-  if method.changes_nothing() { return Comparison { input, method, changed: none } }
-  changed = input.with_values(input.values.map(row => method.levels(row)))
-  Comparison { input, method, changed }
+  if method.changes_nothing() {
+    return Comparison { input, method, changed: none, unscaled: none }
+  }
+
+  levels = input.values.map(row => method.levels(row))
+  if method.scale {
+    changed = input.with_values(levels.map(row => z_scores(row)))
+    Comparison { input, method, changed, unscaled: levels }
+  } else {
+    changed = input.with_values(levels)
+    Comparison { input, method, changed, unscaled: none }
+  }
 }
 
 // What's clustered and scored.
 pub fn Comparison.values(self) -> [List<F64>] {
   if @changed is some(table) { table.values } else { @input.values }
+}
+
+// Returns none unless the rows are scaled.
+pub fn Comparison.flat_row_count(self) -> Int? {
+  @unscaled.map(levels => levels.count(row => is_flat(row)))
 }

@@ -1,4 +1,4 @@
-// heatorder TABLE OUT [--log2]
+// heatorder TABLE OUT [--log2] [--scale]
 //
 // Clusters a heat map's rows with the old Python module, flips the tree's branches to put similar
 // rows side by side, and saves the table, the tree's coordinates and both scores.
@@ -19,6 +19,7 @@ data Options {
   input: cli.File,  // a CSV or TSV file with a header, and a label and numbers in each row
   out: cli.File,    // a new folder for the results
   log2: Bool,       // compare each value x as log2(x + 1), and refuse a negative one
+  scale: Bool,      // compare each row's z-scores, after any logarithm
 }
 
 Options is cli.Cli { input as "TABLE", out as "OUT" }
@@ -50,12 +51,13 @@ fn run(options: Options) {
   // compared values, improved.
   claim before results.save(folder, comparison, best) {
     folder == options.out.path()
-      and comparison.method.log2 == options.log2
+      and comparison.method == Method { log2: options.log2, scale: options.scale }
       and (any io.read_text(path, _) returned text {
         path == options.input.path() and comparison.input.is_read_from(text)
       })
-      and any old_module.tree_of(rows) returned old_tree {
+      and any old_module.tree_of(rows, unscaled) returned old_tree {
         identical(rows, comparison.values())
+          and identical(unscaled, comparison.unscaled)
           and identical(best, ordering.improve(old_tree, comparison.values()))
       }
   }
@@ -66,12 +68,15 @@ fn run(options: Options) {
     }
   }
 
-  method = Method { log2: options.log2 }
+  method = Method { log2: options.log2, scale: options.scale }
   input = read_sheet(options.input, method)
   results.check_can_save(options.out.path()) catch e { fail save_failure(options.out, e) }
 
   comparison = Comparison.of(input, method)
-  old_tree = old_module.tree_of(comparison.values()) catch e { fail Failure { message: "{e}" } }
+  old_tree = old_module.tree_of(comparison.values(), comparison.unscaled) catch e {
+    fail Failure { message: "{e}" }
+  }
+
   best = ordering.improve(old_tree, comparison.values())
   results.save(options.out.path(), comparison, best) catch e { fail save_failure(options.out, e) }
 

@@ -109,6 +109,64 @@ test "--log2 refuses a negative value, and nothing is saved" with scenarios {
   })
 }
 
+const scaled = "Values: z-scores within each row"
+
+test "--scale compares shapes, and the saved table keeps its levels" with scenarios {
+  rows = "a,1000,2000,3000\nb,900,500,600\nc,1,3,4\nd,30,20,10\ne,7,9,4\n"
+  with_table("gene,t0,t1,t2\n{rows}", () => {
+    printed = summary("Rows: 5\n{scaled}\nFlat rows: 0", "5.3087614", "4.9914643")
+    expect run_command("genes.csv out --scale") == printed
+    expect read_file("out/scores.txt") == printed.stdout
+    expect run_command("out/table.csv again") == summary("Rows: 5", "4022.2324", "4022.2324")
+  })
+}
+
+test "--scale takes tiny, huge and close values" with scenarios {
+  close = "close,9007199254740990,9007199254740990,9007199254740991"
+  with_table("gene,t0,t1,t2\ntiny,1e-200,2e-200,3e-200\nhuge,1e100,0,-1e100\n{close}\n", () => {
+    expect run_command("genes.csv out --scale")
+      == summary("Rows: 3\n{scaled}\nFlat rows: 0", "3.5604779", "3.4641016")
+  })
+}
+
+test "with both options the logarithm comes first, whichever is typed first" with scenarios {
+  rows = "subunit B\"\t0\t3\t15\noff\t0\t0\t0\nx\t255\t1023\t2047\nsteady\t0.1\t0.1\t0.1\n"
+  with_table("t0\tt1\tt2\n{rows}y\t0\t1\t4095\n", () => {
+    lines = "Rows: 5\nValues: log2(x + 1), then z-scores within each row\nFlat rows: 2"
+    expect run_command(each("genes.csv out --scale --log2", "--log2 --scale genes.csv out"))
+      == summary(lines, "2.3115682", "2.3115682")
+
+    compared = read_file("out/compared.tsv") else ""
+    expect compared.starts_with("t0\tt1\tt2\noff\t0\t0\t0\nsteady\t0\t0\t0\n")
+    expect compared.contains("\nsubunit B\"\t-1\t0\t1\n")
+  })
+}
+
+test "the old order goes by the averages after any logarithm, but before scaling" with scenarios {
+  with_table("gene,a,b,c\neven,20,30,40\npeak,1000,0,0\n", () => {
+    expect run_command("genes.csv values --scale").exit_code == 0
+    expect read_file("values/table.csv") == "gene,a,b,c\neven,20,30,40\npeak,1000,0,0\n"
+    expect run_command("genes.csv logs --scale --log2").exit_code == 0
+    expect read_file("logs/table.csv") == "gene,a,b,c\npeak,1000,0,0\neven,20,30,40\n"
+  })
+}
+
+test "--scale refuses a table with one column of measurements" with scenarios {
+  with_table("gene,level\na,1\nb,2\n", () => {
+    expect run_command("genes.csv out --scale") == refusal(
+      "genes.csv: --scale needs at least two columns of measurements, but there's only one"
+    )
+    expect read_file("out/table.csv") is none
+  })
+}
+
+test "the help describes both options" with scenarios {
+  with_table(genes, () => {
+    help = run_command("--help").stdout
+    expect ["--log2", "log2(x + 1)", "--scale", "z-scores"].all(words => help.contains(words))
+  })
+}
+
 test "a bad table is refused, with the place of its mistake" with scenarios {
   with_table("gene,level\na,NA\n", () => {
     expect run_command("genes.csv out")

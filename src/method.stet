@@ -1,11 +1,12 @@
 // How a row's measurements become the numbers that are compared.
 
 pub data Method {
-  log2: Bool = false,  // Each value x is compared as log2(x + 1).
+  log2: Bool = false,   // Each value x is compared as log2(x + 1).
+  scale: Bool = false,  // Each row is compared by its z-scores, after any logarithm.
 }
 
 // Whether the values are compared just as they were given.
-pub fn Method.changes_nothing(self) -> Bool { not @log2 }
+pub fn Method.changes_nothing(self) -> Bool { not @log2 and not @scale }
 
 // Whether these levels are the row's values, after any logarithm.
 pub spec fn Method.has_levels(self, row: [F64], levels: [F64]) -> Bool {

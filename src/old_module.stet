@@ -5,7 +5,7 @@ import ./tree { Join, Tree }
 
 pub port OldModule {
   // There's no time limit, since a whole genome takes minutes.
-  cluster_and_order(rows: [List<F64>]) readonly within forever
+  cluster_and_order(rows: [List<F64>], unscaled: [List<F64>]?) readonly within forever
     -> ok(List<Join>) | failed(glue.LibraryError)
 }
 
@@ -23,14 +23,18 @@ Problem is Shown {
   }
 }
 
-// The tree of the rows, with its branches ordered by their averages.
-pub fn tree_of(rows: [List<F64>]) -> Tree {
+// The tree of the rows, with its branches ordered by their averages. Scaled rows all average zero,
+// so the averages of the unscaled ones are used instead.
+pub fn tree_of(rows: [List<F64>], unscaled: [List<F64>]? = none) -> Tree {
   claim if succeeds { result.row_count() == rows.size }
 
   // It's the very tree that Python gave for these rows.
   claim if succeeds {
-    any OldModule.cluster_and_order(asked) returned answer {
-      identical(asked, rows) and answer is :ok(joins) and identical(result.joins, joins)
+    any OldModule.cluster_and_order(asked, averaged) returned answer {
+      identical(asked, rows)
+        and identical(averaged, unscaled)
+        and answer is :ok(joins)
+        and identical(result.joins, joins)
     }
   }
 
@@ -38,7 +42,9 @@ pub fn tree_of(rows: [List<F64>]) -> Tree {
   claim OldModule.cluster_and_order.calls.size == 1 or fails Problem.stopped
 
   // If Python's process is killed, the call doesn't answer but panics.
-  outcome = tasks.isolated(() => OldModule.cluster_and_order(rows)) catch tasks.StopReport(_) {
+  outcome = tasks.isolated(
+    () => OldModule.cluster_and_order(rows, unscaled)
+  ) catch tasks.StopReport(_) {
     fail Problem.stopped
   }
 

@@ -7,6 +7,12 @@ test "the old module puts the lower average on top" {
   expect tree_of(rows[..1]).order() == [0]
 }
 
+test "unscaled rows decide which branch is on top, and nothing else" {
+  unscaled: List<List<F64>> = [[2.0], [30.0], [40.0], [1.0]]
+  expect tree_of(rows, unscaled).order() == [3, 0, 1, 2]
+  expect tree_of(rows, unscaled).joins.map(join => join.height) == [1.0, 3.0, 8.0]
+}
+
 const odd_levels = [0.0, 5e-324, 1e-300, 0.1, 0.2, 0.30000000000000004, 1e100, -1e100]
 
 test "the old module's tree is accepted despite ties and extreme values" (picks: List<(u8, u8)>) {

@@ -18,7 +18,20 @@ pub fn summary(comparison: Comparison, ordering: Ordering) -> Text {
 }
 
 fn method_lines(comparison: Comparison) -> Text {
-  if comparison.method.log2 { "Values: log2(x + 1)\n" } else { "" }
+  var lines = ""
+  if values_wording(comparison.method.log2, comparison.method.scale) is some(wording) {
+    lines.add("Values: {wording}\n")
+  }
+
+  if comparison.flat_row_count() is some(count) { lines.add("Flat rows: {count}\n") }
+  lines
+}
+
+table values_wording(log2: Bool, scale: Bool) -> Str? {
+  false | false => none
+  true  | false => "log2(x + 1)"
+  false | true  => "z-scores within each row"
+  true  | true  => "log2(x + 1), then z-scores within each row"
 }
 
 fn rounded(score: F64) -> Text { printf.format_double(score, 'g', 8) }

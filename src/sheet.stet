@@ -39,6 +39,7 @@ pub type Problem =
   | malformed(csv.ParseError)
   | no_rows
   | no_measurements
+  | too_narrow_to_scale
   | wrong_width(line: Size, found: Size, expected: Size)
   | unlike_most_rows(line: Size, found: Size, expected: Size)
   | not_a_number(Cell)
@@ -53,6 +54,8 @@ Problem is Shown {
       :malformed(error) => "line {error.line}: {error.kind.message()}"
       :no_rows => "expected a header and at least one row"
       :no_measurements => "expected a column of labels and at least one of measurements"
+      :too_narrow_to_scale =>
+        "--scale needs at least two columns of measurements, but there's only one"
       :wrong_width(line, found, expected) =>
         "line {line}: the row has {found.with_noun("cell", "cells")}, but the header has {expected}"
       :unlike_most_rows(line, found, expected) =>
@@ -81,7 +84,7 @@ pub spec fn Sheet.is_read_from(self, text: Str) -> Bool {
 // Whether the method can compare these rows.
 pub spec fn Sheet.suits(self, method: Method) -> Bool {
   every row in @values {
-    not method.log2 or every value in row { value >= 0.0 }
+    (row.size >= 2 or not method.scale) and (not method.log2 or every value in row { value >= 0.0 })
   }
 }
 
@@ -96,9 +99,11 @@ spec fn is_row(cells: [Text], width: Int, method: Method) -> Bool {
 }
 
 // A header and at least one row. Each row has this many cells: a label and at least one
-// measurement.
+// measurement, or two if they're to be scaled.
 spec fn has_rows_of(table: [List<Text>], width: Int, method: Method) -> Bool {
-  table.size >= 2 and width >= 2 and every at in 1..table.size { is_row(table[at], width, method) }
+  table.size >= 2
+    and width >= (if method.scale { 3 } else { 2 })
+    and every at in 1..table.size { is_row(table[at], width, method) }
 }
 
 spec fn is_heat_map(table: [List<Text>], method: Method) -> Bool {
@@ -181,6 +186,7 @@ fn values_in(raw: RawTable, method: Method) -> List<List<F64>> {
 
   width = raw.width()
   if not raw.rows.is_empty() and width < 2 { fail Problem.no_measurements }
+  if method.scale and width == 2 { fail Problem.too_narrow_to_scale }
 
   var values = List<List<F64>>()
   for at in 1..raw.rows.size {

@@ -125,6 +125,14 @@ test "a negative value has no logarithm, and is reported in its turn" {
   expect complaint("gene,a,b\nx,-1,{later}", log2).starts_with("line 2, column 2: -1 is negative")
 }
 
+test "one column can't be scaled, whatever its header's form and its rows' mistakes" {
+  scale = Method { scale: true }
+  text = each("gene,level\na,1\nb,2\n", "level\na\t1\n", "g\tlevel\nB\"\t1\n", "gene,level\na,NA\n")
+  expect complaint(text, scale)
+    == "--scale needs at least two columns of measurements, but there's only one"
+  expect complaint(each("gene,a,b\nx,-1,2\n", "a\tb\nx\t1\t2\n"), scale) == "accepted"
+}
+
 test "minus zero isn't negative" {
   expect Sheet.parse("gene,a,b,c\nx,-0,-0.00,-1e-400\n", Method { log2: true }).values
     == [[0.0, 0.0, 0.0]]
