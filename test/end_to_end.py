@@ -1,7 +1,7 @@
 #!/usr/bin/env python3
 """Runs the built program, $PROGRAM, on made-up genes, and checks its files against the old module.
 
-To try another size, pass the number of rows.
+To try another size without the options, pass the number of rows.
 """
 import csv
 import math
@@ -13,6 +13,8 @@ import subprocess
 import sys
 import tempfile
 import time
+from decimal import Decimal
+from fractions import Fraction
 
 sys.dont_write_bytecode = True
 sys.path.insert(0, str(pathlib.Path(__file__).resolve().parent.parent / "legacy"))
@@ -34,6 +36,37 @@ def silent_gene():
     return ["0.00"] * COLUMNS
 
 
+def counted_gene(pattern):
+    """It peaks at one of six times, and may be scarce or abundant."""
+    size = 10 ** rng.uniform(1, 5)
+    shape = [2 + math.sin(math.tau * (pattern / 6 + hour / COLUMNS)) for hour in range(COLUMNS)]
+    return [f"{size * level * rng.uniform(0.9, 1.1):.2f}" for level in shape]
+
+
+def awkward_gene():
+    """Its values are huge, tiny, a last digit apart or equal."""
+    level = rng.choice([0.0, 5e-324, 1e-200, 0.1, 1.0, 2.0**53, 1e100])
+    others = [level, math.nextafter(level, 0.5), level * rng.random(), 1e100, -0.0]
+    other = rng.choice(others)
+    return [repr(rng.choice([level, other])) for _ in range(COLUMNS)]
+
+
+def z_scores(row):
+    """Nothing is rounded until the square root."""
+    mean = sum(map(Fraction, row)) / len(row)
+    deviations = [Fraction(value) - mean for value in row]
+    variance = sum(each**2 for each in deviations) / (len(row) - 1)
+    if variance == 0:
+        return [0.0] * len(row)
+    return [math.sqrt(each**2 / variance) * (1 if each > 0 else -1) for each in deviations]
+
+
+def log2_of_one_plus(value):
+    """Below 1e-14, ln(1 + x) is x to within the tolerance."""
+    natural = Decimal(value) if value < 1e-14 else (Decimal(value) + 1).ln()
+    return float(natural / Decimal(2).ln())
+
+
 def read_csv(path):
     with open(path, newline="") as file:
         return list(csv.reader(file))
@@ -43,7 +76,51 @@ def score(values, order):
     return math.fsum(math.dist(values[a], values[b]) for a, b in zip(order, order[1:]))
 
 
-def check(name, genes):
+def run_on(table, out, *options):
+    command = [os.environ["PROGRAM"], *options, table, out]
+    return subprocess.run(command, check=True, stdout=subprocess.PIPE, text=True).stdout
+
+
+def read_compared(out):
+    """Returns the compared numbers, in the input's order."""
+    header, *rows = read_csv(out / "table.csv")
+    own_header, *own_rows = read_csv(out / "compared.csv")
+    assert own_header == header and [row[0] for row in own_rows] == [row[0] for row in rows]
+    return [[float(cell) for cell in row[1:]] for row in sorted(own_rows, key=number_of)]
+
+
+def number_of(row):
+    return int(re.search(r"\d+", row[0])[0])
+
+
+def check_compared(folder, given, options, printed):
+    """Returns the numbers that were averaged, and those that were compared."""
+    if not options:
+        assert len(os.listdir(folder / "out")) == 3
+        return given, given
+
+    levels = given
+    if "--log2" in options:
+        # A last digit can decide z-scores, so they're checked against these very logarithms.
+        run_on(folder / "genes.csv", folder / "logs", "--log2")
+        levels = read_compared(folder / "logs")
+        for row, logs in zip(given, levels, strict=True):
+            for value, log in zip(row, logs, strict=True):
+                assert math.isclose(log, log2_of_one_plus(value), rel_tol=1e-13), value
+
+    compared = read_compared(folder / "out")
+    if "--scale" not in options:
+        assert compared == levels
+        return levels, compared
+
+    assert f"\nFlat rows: {sum(len(set(row)) == 1 for row in levels)}\n" in printed
+    for row, scores in zip(levels, compared, strict=True):
+        assert math.dist(scores, z_scores(row)) <= (1e-12 if len(set(row)) > 1 else 0), row
+    return levels, compared
+
+
+def check(name, genes, *options):
+    """Returns both scores, and the new order."""
     header = ["gene"] + [f"{hour} h" for hour in range(COLUMNS)]
     rows = [[f"gene {at}, putative"] + gene for at, gene in enumerate(genes)]
     folder = pathlib.Path(tempfile.mkdtemp(dir="."))
@@ -51,18 +128,19 @@ def check(name, genes):
         csv.writer(file).writerows([header] + rows)
 
     start = time.monotonic()
-    command = [os.environ["PROGRAM"], folder / "genes.csv", folder / "out"]
-    printed = subprocess.run(command, check=True, stdout=subprocess.PIPE, text=True).stdout
+    printed = run_on(folder / "genes.csv", folder / "out", *options)
     seconds = time.monotonic() - start
 
     # Every row appears once, unchanged.
     new_header, *new_rows = read_csv(folder / "out/table.csv")
     assert new_header == header and sorted(new_rows) == sorted(rows)
-    order = [int(re.search(r"\d+", row[0])[0]) for row in new_rows]
+    order = [number_of(row) for row in new_rows]
+
+    given = [[float(cell) for cell in gene] for gene in genes]
+    levels, values = check_compared(folder, given, options, printed)
 
     # Each of the old module's clusters is contiguous, keeps its height and is drawn at its rows.
-    values = [[float(cell) for cell in gene] for gene in genes]
-    joins = order_by_average(values, cluster(values))
+    joins = order_by_average(levels, cluster(values))
     brackets = read_csv(folder / "out/tree.csv")[1:]
     places = {row: place for place, row in enumerate(order, 1)}
     nodes = [(places[row], places[row], places[row], 0) for row in range(len(rows))]
@@ -92,10 +170,10 @@ def check(name, genes):
     assert math.isclose(new, score(values, order), rel_tol=1e-7)
     assert new <= old
     print(f"{len(rows)} {name}: {old} became {new} in {seconds:.1f} s")
-    return old, new
+    return old, new, order
 
 
-def check_forms(genes):
+def check_forms(genes, *options):
     """R's header and stray quotes make no difference to the order, the tree or the scores."""
 
     def run(corner, label):
@@ -103,12 +181,16 @@ def check_forms(genes):
         places = {"\t".join([label.format(at)] + gene): at for at, gene in enumerate(genes)}
         folder = pathlib.Path(tempfile.mkdtemp(dir="."))
         (folder / "genes.tsv").write_text("\n".join([header, *places]))
-        command = [os.environ["PROGRAM"], folder / "genes.tsv", folder / "out"]
-        subprocess.run(command, check=True, stdout=subprocess.DEVNULL)
+        run_on(folder / "genes.tsv", folder / "out", *options)
 
         new_header, *lines = (folder / "out/table.tsv").read_text().splitlines()
         assert new_header == header and sorted(lines) == sorted(places)
         others = [(folder / "out" / name).read_text() for name in ("tree.csv", "scores.txt")]
+        if options:
+            own_header, *own_lines = (folder / "out/compared.tsv").read_text().splitlines()
+            labels, numbers = zip(*(line.split("\t", 1) for line in own_lines))
+            assert own_header == header and list(labels) == [line.split("\t")[0] for line in lines]
+            others.append(numbers)
         return [places[line] for line in lines], others
 
     ordinary = run(["gene"], "subunit {}")
@@ -118,7 +200,18 @@ def check_forms(genes):
 
 
 count = int(sys.argv[1]) if len(sys.argv) > 1 else 2000
-old, new = check("cycling genes", [cycling_gene() for _ in range(count)])
+old, new, _ = check("cycling genes", [cycling_gene() for _ in range(count)])
 assert new < old
 check("mostly silent genes", [silent_gene() if at % 5 else cycling_gene() for at in range(count)])
 check_forms([cycling_gene() for _ in range(count)])
+
+counted = [counted_gene(at % 6) for at in range(600)]
+awkward = [awkward_gene() for _ in range(600)]
+for options in (["--log2"], ["--scale"], ["--scale", "--log2"]):
+    check(f"awkward genes, with {' '.join(options)}", awkward, *options)
+    *_, order = check(f"counted genes, with {' '.join(options)}", counted, *options)
+
+    # Scaling brings each of the six patterns together, whatever its genes' levels.
+    if "--scale" in options:
+        assert sum(a % 6 != b % 6 for a, b in zip(order, order[1:])) == 5
+check_forms(counted, "--log2", "--scale")
