@@ -9,7 +9,8 @@ pub type Comparison {
   pub readonly changed: Sheet?,  // The table with the compared numbers, if there's an option.
   pub readonly unscaled: List<List<F64>>?,  // If they're z-scores, the values that they came from.
 }
-  claim (@changed is none) == @method.changes_nothing() and (@unscaled is not none) == @method.scale
+  claim (@changed is not none) == (@method.log2 or @method.scale)
+  claim (@unscaled is not none) == @method.scale
 
   // Each of its rows has the label of the same row of the input, and is worked out from that row.
   claim if @changed is some(table) {
@@ -52,6 +53,10 @@ pub fn Comparison.of(take input: Sheet, method: Method) -> Comparison {
 
 // What's clustered and scored.
 pub fn Comparison.values(self) -> [List<F64>] {
+  // With either option, they're the numbers that the compared file is written from.
+  claim if @changed is some(table) { identical(result, table.values) }
+  claim if not @method.log2 and not @method.scale { identical(result, @input.values) }
+
   if @changed is some(table) { table.values } else { @input.values }
 }
 

@@ -59,7 +59,7 @@ pub fn save(folder: Path, comparison: Comparison, ordering: Ordering) {
       and any add_text(_, name, _) returned _ { name == "table.csv" or name == "table.tsv" }
   }
 
-  claim if succeeds and not comparison.method.changes_nothing() {
+  claim if succeeds and (comparison.method.log2 or comparison.method.scale) {
     any add_text(_, name, _) returned _ { name == "compared.csv" or name == "compared.tsv" }
   }
 
