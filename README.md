@@ -22,7 +22,8 @@ The table is UTF-8 CSV or TSV. Its first line is always taken as the header, and
 
 | File | What it holds |
 |-|-|
-| table.csv, or table.tsv | The reordered table |
+| table.csv, or table.tsv | The reordered table, with your own cells |
+| compared.csv, or compared.tsv | Only with `--log2` or `--scale`: the same table with the compared numbers, to color the heat map from |
 | scores.txt | What was printed |
 | tree.csv | A line for each cluster, from the lowest to the root |
 
@@ -32,9 +33,25 @@ In tree.csv, the table's rows are at positions 1, 2, 3 and so on from the top, a
 
 With 24 columns on four cores, 2,000 rows take 2 seconds, 10,000 about a minute, and 20,000 six minutes and a little over 3 GB. Most of that time is the old module's clustering.
 
+## Comparing rows by their shape
+
+With no option, rows are compared by their values, so two genes that rise and fall together are far apart if one is abundant and the other scarce. That's right if the level matters, or if the values are already log ratios or z-scores. Otherwise use either of these, or both:
+
+    out/heatorder counts.csv ordered --log2 --scale
+
+**`--log2`** compares each value x as log2(x + 1). Use it for counts or intensities that span orders of magnitude, so that a doubling counts about the same in a scarce gene as in an abundant one. Levels still matter, but the largest no longer drown the rest. A negative value is refused, with its line and column. `-0` is zero.
+
+**`--scale`** compares each row's z-scores: its values less their mean, divided by their sample standard deviation (with n − 1). Use it when only the pattern matters, and not its level or its size. It makes a row of mere noise look as strong as any other, so you may want to remove such rows first. A *flat* row, whose values are all equal after any logarithm, is kept, and its z-scores are 0. A table with only one column of measurements is refused.
+
+Use both for the patterns in raw counts. The logarithm comes first, whichever is typed first. Logarithms are rounded to about 16 digits, so a row whose values differ only in their last digit or two can then be flat.
+
+The clustering, the heights, the flips and both scores use the compared numbers. The old order's averages are taken after any logarithm, but before scaling. The compared file has the saved table's header, labels, order and form, and its numbers read back exactly. For your methods section, a `Values:` line after `Rows:` says what was compared, and with `--scale` the next line counts the flat rows.
+
 ## Tables with tabs
 
 **R's header.** R's `write.table` puts no cell above the labels. A table with tabs is read that way if more than half of its rows have exactly one cell more than the header. Every row then needs that width. The saved header is one cell short too. With any other separator a short header is refused, since `a,1,5` may hold a decimal comma.
+
+A file that also reads as CSV, with every row as wide as the header and ending in a number, is taken as CSV. With → for a tab, `level, mean` over `a→1,5` has the label `a→1` and the value 5, with no warning, even if you meant R's header and a decimal comma.
 
 **Quotes.** If all of a table's quotes follow CSV's rules, they're read as quoting, and cells are saved with quotes only where they need them. Any other table with tabs, such as one with the label `subunit B"`, is *plain* throughout. Each line is a row, only tabs divide it, and a quote is an ordinary character, so a number in quotes is refused. Its header and rows are saved exactly as they were written. It may have R's header. With any other separator, stray quotes are refused.
 
@@ -44,23 +61,28 @@ There's one limit: stray quotes that happen to pair up by CSV's rules are read a
 
 The proofs are about runs that finish. That a run finishes, without running out of memory or stopping on one of the checks below, is only tested.
 
-- **The table.** Read as CSV, the new table has your file's header and then each of its rows exactly once, with every cell's text unchanged. A plain table has those lines themselves, byte for byte, and a table is only taken as plain if it's split at tabs and isn't valid CSV that way. The numbers that are clustered and scored are those in each row's own cells. The parser accepts every CSV table that has a header and at least one row, all of one width, with a label and then numbers from -1e100 to 1e100. All of this is for the separator that was chosen.
+- **The table.** With any options, and read as CSV, the new table has your file's header and then each of its rows exactly once, with every cell's text unchanged. A plain table has those lines themselves, byte for byte, and a table is only taken as plain if it's split at tabs and isn't valid CSV that way. With no option, the numbers that are clustered and scored are those in each row's own cells. The parser accepts every CSV table that has a header and at least one row, all of one width, with a label and then numbers from -1e100 to 1e100. With `--log2` it accepts those with no negative value, with `--scale` those with two or more columns of measurements, and it lets no others through. All of this is for the separator that was chosen.
+- **The compared file.** It has the saved table's header, labels, order and form. Each of its rows is worked out from the same row of the saved table, by the options that were given, with the logarithm first. Its numbers are the ones that are clustered and scored. A row is flat only if its values, after any logarithm, are all equal, and every such row gets z-scores of exactly 0. The proof stops at the arithmetic of a logarithm and of the other rows' z-scores.
 - **Tabs.** Such a table with tabs is always accepted and split at its tabs. So is one with R's header, and a plain one that has no lone CR, unless a comma, a semicolon or a bar also makes every row as wide as the header and end in a number. A file like that is never read in either of those two forms. That the right one of those three separators is chosen is only tested.
-- **The tree.** It's the one that Python gave for those numbers, with some branches flipped. Each cluster keeps its rows and its height, and its rows are side by side.
+- **The tree.** It's the one that Python gave for the compared numbers, with some branches flipped. With `--scale`, Python is also given the unscaled values to average. Each cluster keeps its rows and its height, and its rows are side by side.
 - **No other flips are better,** for a tree of any size, when the differences between neighbors are added up branch by branch, rounding each time. The command uses those best flips unless their score is no lower than the old order's. A score adds the same differences but rounds only once, so in a near tie another order could score lower by rounding alone. That this gap is tiny beside the whole score is only tested. With one huge outlier, such as 1e20, it can hide all that the other rows would gain.
 - **The scores** are those of the old order and of the saved one, and each adds every pair of neighboring rows once. The proof stops at the distance between two rows, and at the library call that does the adding.
 - **The coordinates.** Each cluster's `first_row`, `last_row` and `height` are its own. Each of its branches starts at its row, or at the middle and height of its own bracket. No bracket is upside down, reaches outside its rows, or is lower than its branches. The proof stops at these numbers, before they're written as text.
-- **Saving.** A save that succeeds leaves out none of the three files. They're made from the same table and order, and what's printed is the text of scores.txt. The command writes nothing but a new folder, and never asks to replace an existing one. The proof stops where each file's text is handed over to be written.
+- **Saving.** A save that succeeds leaves out none of the three files, nor the compared one if there's an option. They're made from the same table and order, and what's printed is the text of scores.txt. The command writes nothing but a new folder, and never asks to replace an existing one. The proof stops where each file's text is handed over to be written.
 
 ## What's checked on every run
 
 - The new score is never greater than the old one. The command scores both orders, and keeps the old one unless the new one is lower. It's proved that this comparison is made on the right two orders.
+- With `--scale`, the z-scores of each row that isn't flat have mean 0 and standard deviation 1, to within 1e-9. It's proved that no such row skips this check.
+- Each number in the compared file reads back exactly. A failure of this check or the last would stop the command before it saved anything.
 - Python's answer is one tree over all the rows, whose heights are finite, never negative and in order from the lowest. It's proved that this check passes just such trees.
 - No distance or score is negative or NaN. One that was would stop the command before it saved anything.
 
 ## What's only tested
 
 - The old module's clustering and ordering, passing the numbers to and from Python, and the message if Python is killed.
+- That the logarithms and z-scores are the right ones, and that no row fails the two checks on them. They're compared with exact or higher-precision arithmetic, on huge, tiny and nearly equal values too. A script checks all four files on 600 rows, with each choice of options.
+- The `Values:` and `Flat rows:` lines, and that the old order goes by the unscaled averages.
 - That a distance is the Euclidean one, and the same in both directions, and that a score's sum is exact.
 - That rounding hides no better order, in tables without such an outlier. The result is compared with every flip on up to 9 rows, with a plain search on 40, with a known best order on 100, and with turning over each single cluster on 2,000.
 - Choosing any separator but the tab, that a number such as 1,5 isn't cut in two, and the messages for a bad table.
