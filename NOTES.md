@@ -1,24 +1,25 @@
 # Notes
 
 ## Open questions about the spec
-- **With both options, is a row flat if only rounding makes its logarithms equal?** 9007199254740990 and 9007199254740991 differ, but their logarithms are the same to 16 digits. The ticket judges a row "after any logarithm", so a row of them is flat, as it would be if `--log2`'s compared file were given to `--scale`.
+- **Should `--top` be allowed to score worse than the old order?** For some rows, even the best order that begins with them has a greater sum than the old order. SPEC.md says that the sum is never greater (rule 4), and the ticket for `--top` doesn't lift that. So such a run is refused, and its message gives both scores. If the first row matters more, rule 4 needs an exception for `--top`.
 
 ## Rules that must always hold
 1. With any options, every row of my table appears exactly once, under my header, with its label and values unchanged.
 2. Each cluster of the old tree still has the same rows, and they're side by side.
 3. Each cluster joins at the same height as before.
-4. The sum of the differences between neighboring rows is never greater than in the old order.
-5. No other way of flipping the branches has a smaller sum, apart from rounding.
+4. The sum of the differences between neighboring rows is never greater than in the old order, even with `--top`.
+5. No other way of flipping the branches has a smaller sum, apart from rounding. With `--top`, that's among the ways that put my row first.
 6. The tree's coordinates and the scores describe the table that they came with.
 7. None of my files is ever overwritten.
 8. A table with R's header, or a plain one, gets the same order, tree and scores as the same numbers in an ordinary table.
 9. A table that can be accepted without those two forms gives the same three files as it would without them.
 10. Each row of the compared file is worked out from the same row of the saved table. The heights and both scores are those of the compared numbers.
 11. With `--scale`, every row that isn't flat gets z-scores with mean 0 and standard deviation 1, to within 1e-9, however large, small or close together its values are.
+12. In a table saved with `--top`, the row that I named is the first under the header.
 
 ## Other rules
 - The difference between two rows is the Euclidean distance between their compared values, both for clustering and for the scores. Those are the values as given, or log2(x + 1) with `--log2`, and then each row's z-scores with `--scale`.
-- A row is flat if its values, after any logarithm, are all equal. It's kept, and its z-scores are exactly 0.
+- A row is flat if its values, after any logarithm, are all equal, even if only rounding makes them so. It's kept, and its z-scores are exactly 0.
 - A tiny value, such as 1e-200, keeps a logarithm of its own, and isn't lost in adding the 1.
 - The old module clusters by average linkage, and puts the branch with the lower average on top. The averages are taken after any logarithm, but before scaling.
 - A missing value is refused, and so is a negative one with `--log2`. `-0` is zero, and so is a number too small to be told from it, such as -1e-400.
@@ -26,8 +27,13 @@
 - With either option the folder also gets compared.csv or compared.tsv, and the summary gets a `Values:` line. With `--scale` it also gets `Flat rows:`.
 - The first line is always the header, even if it holds numbers.
 - A huge outlier is accepted. README.md has to say what rounding can then hide.
-- If no flips lower the score, the old order is kept exactly.
-- An order ties with its mirror image, so the root's two branches stay as the old module put them.
+- If no flips lower the score, the old order is kept exactly, unless `--top` needs another row first.
+- An order ties with its mirror image, so the root's two branches stay as the old module put them, unless `--top` names a row in the lower one.
+- If the order without `--top` already begins with the named row, it's kept exactly. The old score never depends on `--top`.
+- `--top` is refused if its order would score higher than the old one, by however little. A tie is accepted.
+- `--top`'s label has to equal the whole label of exactly one row, as it's read, and the header isn't a row. That's checked after the table, and before the results' folder and the clustering.
+- Whatever follows `--top` is the label, even if it's empty or begins with a dash. Giving `--top` twice is a wrong command line.
+- With `--top` the summary gets a `Top row:` line, just before `Clustering:`. A line break in the label is shown there as `\n` or `\r`, so that it stays one line.
 - Labels may repeat or be empty. Every row needs as many cells as the header, or one more under R's header. The first mistake in the file is the one that's reported.
 - The separator is the first of tab, semicolon, bar and comma with which at least half of the rows have the right width and end in a number. It's kept, and so is a byte-order mark.
 - A table with R's header, or a plain one, gives way to a semicolon, bar or comma with which every row is as wide as the header and ends in a number. So `gene,level` over `a,→1`, with → for a tab, is a CSV file, and so is `level, mean` over `a→1,5`.
