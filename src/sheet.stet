@@ -226,6 +226,27 @@ fn measurements(cells: [Text], line: Size, method: Method) -> List<F64> {
   values
 }
 
+pub fn Sheet.label(self, row: Int) -> Str { @rows[row][0] }
+
+// Whether this row has the label, and no other does.
+pub spec fn Sheet.is_only_row_labeled(self, row: Int, label: [u8]) -> Bool {
+  0 <= row < @rows.size and every at, cells in @rows { (cells[0] == label) == (at == row) }
+}
+
+pub type LabelProblem = missing | repeated
+
+// The one row whose whole label is this.
+pub fn Sheet.row_labeled(self, label: [u8]) -> Int {
+  claim if succeeds { @is_only_row_labeled(result, label) }
+  claim every row in 0..@rows.size {
+    if @is_only_row_labeled(row, label) { succeeds }
+  }
+
+  row = @rows.find_where(cells => cells[0] == label) else fail LabelProblem.missing
+  if @rows[row + 1..].any(cells => cells[0] == label) { fail LabelProblem.repeated }
+  row
+}
+
 // Whether the two tables differ in nothing but their numbers.
 pub spec fn Sheet.has_form_of(self, other: Sheet) -> Bool {
   @separator == other.separator
