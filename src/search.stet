@@ -61,16 +61,39 @@ pub fn best_tree(tree: Tree, values: [List<F64>]) -> Tree {
 
   if tree.joins.is_empty() { return tree }
   search = Search.solved(tree, values)
-  ends = search.trace_back()
-  best = tree.flipped(ends[tree.row_count()..].map(each => each.is_flipped()))
-  proof traced_is_best(search, values, ends, best)
+  best = search.cheapest_with(search.best_ends())
+  proof traced_is_best(search, values, search.trace_back(search.best_ends()), best)
   best
+}
+
+// Whether `best` is a way of flipping the tree that puts this row first, and no other such way
+// costs less.
+pub spec fn is_best_with_top(values: [List<F64>], tree: Tree, top: Int, best: Tree) -> Bool {
+  best.is_flip_of(tree) and best.top_row(tree.root()) == top and every other: Tree {
+    if other.is_flip_of(tree) and other.top_row(tree.root()) == top {
+      cost(values, tree, best, tree.root()) <= cost(values, tree, other, tree.root())
+    }
+  }
+}
+
+// The best tree of all, and the best that begins with this row. One search serves for both.
+pub fn best_trees(tree: Tree, values: [List<F64>], top: Int) -> (Tree, Tree) {
+  require values.size == tree.row_count(), 0 <= top < tree.row_count()
+  claim identical(result.0, best_tree(tree, values))
+  claim is_best_with_top(values, tree, top, result.1) and result.1.has_clusters_of(tree)
+
+  if tree.joins.is_empty() { return (tree, tree) }
+  search = Search.solved(tree, values)
+  ends = search.best_ends_from(search.spans[top].start)
+  with_top = search.cheapest_with(ends)
+  proof traced_is_best_with_top(search, values, search.trace_back(ends), top, with_top)
+  (search.cheapest_with(search.best_ends()), with_top)
 }
 
 fn Search.solved(tree: Tree, values: [List<F64>]) -> Search {
   proved require values.size == tree.row_count()
   claim identical(result.tree, tree) and result.is_solved_up_to(tree.joins.size)
-  claim result.has_rows_of(values)
+  claim result.has_rows_of(values) and result.has_places_of_rows()
 
   rows = tree.order().map(row => values[row])
   var search = Search { tree, spans: tree.spans(), rows, scores: [] }
@@ -147,15 +170,24 @@ fn Search.extend_through(self, node: Int, take leaving: Grid) -> Grid {
   from_upper.above(from_lower)
 }
 
+// The cheapest way of flipping the tree that gives the whole order these ends.
+fn Search.cheapest_with(self, root_ends: Ends) -> Tree {
+  proved require @is_solved() and @are_ends(@tree.root(), root_ends.first, root_ends.last)
+  claim result.has_clusters_of(@tree) and @leads_to(@trace_back(root_ends), result)
+
+  ends = @trace_back(root_ends)
+  @tree.flipped(ends[@tree.row_count()..].map(each => each.is_flipped()))
+}
+
 // Chooses each node's ends, from the root down.
-fn Search.trace_back(self) -> List<Ends> {
-  proved require @is_solved()
-  claim result.size == @spans.size and @are_best_ends(result[@tree.root()])
+fn Search.trace_back(self, root_ends: Ends) -> List<Ends> {
+  proved require @is_solved() and @are_ends(@tree.root(), root_ends.first, root_ends.last)
+  claim result.size == @spans.size and result[@tree.root()] == root_ends
   claim every at in 0..@tree.joins.size { @is_traced(result, at) }
 
-  var ends = List.filled(@spans.size, @best_ends())
+  var ends = List.filled(@spans.size, root_ends)
   for at, join in reverse @tree.joins {
-    invariant ends.size == @spans.size and @are_best_ends(ends[@tree.root()])
+    invariant ends.size == @spans.size and ends[@tree.root()] == root_ends
     invariant every done in at..@tree.joins.size { @is_traced(ends, done) }
 
     proof parent_is_traced(self, ends, at)
@@ -222,6 +254,16 @@ fn Search.best_ends(self) -> Ends {
   root = @tree.join_at(@tree.root()) else panic("a tree of one row isn't searched")
   (row, column) = @scores[@tree.joins.size - 1].cheapest_cell()
   Ends { first: @spans[root.upper].start + row, last: @spans[root.lower].start + column }
+}
+
+fn Search.best_ends_from(self, first: Int) -> Ends {
+  proved require @is_solved() and @span(@tree.root()).has(first)
+  claim result.first == first and @has_best_last(result)
+
+  root = @tree.root()
+  exits = @exits(root, first)
+  totals = Grid.filled_by(1, exits.size(), (_, column) => @score(root, first, exits.start + column))
+  Ends { first, last: exits.start + totals.cheapest_cell().1 }
 }
 
 // The places where a cluster can end if its other end is at `entry`.

@@ -61,6 +61,28 @@ test "no flips give a lower score" (picks: Picks, has_ties: Bool, seed: u32) {
   }
 }
 
+test "a row in the lower branch is put first by swapping the root's branches" {
+  tree = tree_with([(0, 1), (2, 3), (4, 5)]) else panic("that's a tree")
+  expect best_trees(tree, [[0.0], [1.0], [8.0], [9.0]], 2).1.order() == [2, 3, 1, 0]
+}
+
+test "no flips that put a row first give a lower score" (picks: Picks, has_ties: Bool, seed: u32) {
+  tree = picked_tree(picks)
+  var rng = random.new(seed)
+  values = random_values(tree.row_count(), has_ties, edit rng)
+
+  orders = all_orders(tree.joins, tree.root())
+  for top in 0..tree.row_count() {
+    (best, with_top) = best_trees(tree, values, top)
+    expect best == best_tree(tree, values)
+
+    rivals = orders.filter(order => order[0] == top)
+    expect rivals.has(with_top.order())
+    found = plain_score(values, with_top.order())
+    expect rivals.all(order => found <= plain_score(values, order) + 1e-12)
+  }
+}
+
 // Points along a line have one best order, which is known without trying the others.
 test "a larger tree that was scrambled is put back in order" (seed: u32) {
   var rng = random.new(seed)
@@ -102,4 +124,21 @@ test "a larger tree gets the score that a plain search finds" (has_ties: Bool, s
   least = least_by_ends(tree.joins, values, tree.root()).values().min_by(total => total)
     else panic("a tree has an order")
   expect (plain_score(values, best_order(tree, values)) - least).abs() <= 1e-12
+}
+
+test "with a row put first, a larger tree gets the plain search's score too" (
+  has_ties: Bool,
+  seed: u32,
+) {
+  var rng = random.new(seed)
+  tree = picked_tree(List.filled_by(39, _ => (u8(rng.below(256)), u8(rng.below(256)))))
+  values = random_values(40, has_ties, edit rng)
+  top = rng.below(40)
+  least = least_by_ends(tree.joins, values, tree.root())
+      .filter_map(((first, _), total) => if first == top { total } else { none })
+      .min_by(total => total)
+    else panic("any row can be first")
+
+  order = best_trees(tree, values, top).1.order()
+  expect order[0] == top and (plain_score(values, order) - least).abs() <= 1e-12
 }

@@ -11,6 +11,10 @@ spec fn Search.has_rows_of(self, values: [List<F64>]) -> Bool {
     and every row, levels in values { identical(@rows.get(@place(row)), some(levels)) }
 }
 
+spec fn Search.has_places_of_rows(self) -> Bool {
+  every row in 0..@tree.row_count() { @tree.fills(row, @span(row)) }
+}
+
 // The ends that a node has in a flipped copy of the tree.
 spec fn Search.ends_in(self, flipped: Tree, node: Int) -> Ends {
   Ends { first: @place(flipped.top_row(node)), last: @place(flipped.bottom_row(node)) }
@@ -27,6 +31,16 @@ spec fn Search.are_best_ends(self, ends: Ends) -> Bool {
         }
       }
     }
+}
+
+// Whether no order that begins at the same place would do better to end at another.
+spec fn Search.has_best_last(self, ends: Ends) -> Bool {
+  root = @tree.root()
+  @are_ends(root, ends.first, ends.last) and every last: Int {
+    if @are_ends(root, ends.first, last) {
+      @least(root, ends.first, ends.last) <= @least(root, ends.first, last)
+    }
+  }
 }
 
 // Whether a join's branches can have these ends, and then cost no more than its table says.
@@ -83,7 +97,10 @@ proof fn parent_is_traced(search: Search, ends: [Ends], at: Int) {
   spec node = search.tree.row_count() + at
 
   require 0 <= at < search.tree.joins.size, ends.size == search.tree.root() + 1
-  require search.are_best_ends(ends[search.tree.root()])
+
+  spec root = search.tree.root()
+
+  require search.are_ends(root, ends[root].first, ends[root].last)
   require every done in at + 1..search.tree.joins.size { search.is_traced(ends, done) }
 
   claim search.are_ends(node, ends[node].first, ends[node].last)
@@ -288,5 +305,32 @@ proof fn traced_is_best(search: Search, values: [List<F64>], ends: [Ends], best:
     no_flips_cost_less(search, values, other, root)
     other_ends = search.ends_in(other, root)
     ends_swap(search, root, other_ends.first, other_ends.last)
+  }
+}
+
+proof fn traced_is_best_with_top(
+  search: Search,
+  values: [List<F64>],
+  ends: [Ends],
+  top: Int,
+  best: Tree,
+) {
+  spec tree = search.tree
+
+  require search.is_solved(), search.has_rows_of(values), search.leads_to(ends, best)
+  require search.has_places_of_rows(), 0 <= top < tree.row_count()
+  require ends[tree.root()].first == search.place(top), search.has_best_last(ends[tree.root()])
+
+  claim is_best_with_top(values, tree, top, best)
+
+  root = tree.root()
+  traced_flips_cost_no_more(search, values, ends, best, root)
+  best.ends_come_from_branches(root)
+  prove every other: Tree {
+    if other.is_flip_of(tree) and other.top_row(root) == top {
+      cost(values, tree, best, root) <= cost(values, tree, other, root)
+    }
+  } by {
+    no_flips_cost_less(search, values, other, root)
   }
 }
