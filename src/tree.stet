@@ -93,6 +93,12 @@ pub fn Tree.order(self) -> List<Int> {
   order
 }
 
+pub fn Tree.begins_with(self, row: Int) -> Bool {
+  claim result == (@top_row(@root()) == row)
+
+  @order()[0] == row
+}
+
 pub spec fn Tree.top_row(self, node: Int) -> Int { rows_under(@joins, node).first() else 0 }
 pub spec fn Tree.bottom_row(self, node: Int) -> Int { rows_under(@joins, node).last() else 0 }
 
@@ -209,6 +215,13 @@ pub fn Tree.flipped(self, flips: [Bool]) -> Tree {
   }
 
   Tree { joins }
+}
+
+// The same tree upside down.
+pub fn Tree.mirrored(self) -> Tree {
+  claim result.has_clusters_of(self) and result.is_flip_of(self)
+
+  @flipped(List.filled(@joins.size, true))
 }
 
 fn Join.flipped(self) -> Join { Join { upper: @lower, lower: @upper, height: @height } }

@@ -55,3 +55,8 @@ test "a flip swaps two branches, and leaves the order inside each" {
   expect tree.flipped([false, false, true]).order() == [2, 3, 0, 1]
   expect tree.flipped([true, true, true]).order() == [3, 2, 1, 0]
 }
+
+test "a mirror image has the opposite order" (picks: List<(u8, u8)>) {
+  tree = picked_tree(picks)
+  expect tree.mirrored().order() == tree.order().reversed()
+}
