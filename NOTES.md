@@ -32,7 +32,7 @@
 - If the order without `--top` already begins with the named row, it's kept exactly. The old score never depends on `--top`.
 - `--top` is refused if its order would score higher than the old one, by however little. A tie is accepted.
 - `--top`'s label has to equal the whole label of exactly one row, as it's read, and the header isn't a row. That's checked after the table, and before the results' folder and the clustering.
-- Whatever follows `--top` is the label, even if it's empty or begins with a dash. Giving `--top` twice is a wrong command line.
+- Whatever follows `--top` is the label, even if it's empty or begins with a dash. If `--top` is given twice, the last one counts.
 - With `--top` the summary gets a `Top row:` line, just before `Clustering:`. A line break in the label is shown there as `\n` or `\r`, so that it stays one line.
 - Labels may repeat or be empty. Every row needs as many cells as the header, or one more under R's header. The first mistake in the file is the one that's reported.
 - The separator is the first of tab, semicolon, bar and comma with which at least half of the rows have the right width and end in a number. It's kept, and so is a byte-order mark.

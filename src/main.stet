@@ -1,4 +1,4 @@
-// heatorder TABLE OUT [--log2] [--scale]
+// heatorder TABLE OUT [--log2] [--scale] [--top LABEL]
 //
 // Clusters a heat map's rows with the old Python module, flips the tree's branches to put similar
 // rows side by side, and saves the table, the tree's coordinates and both scores.
@@ -10,9 +10,10 @@ import system
 import ./comparison { Comparison }
 import ./method { Method }
 import ./old_module
-import ./ordering
+import ./ordering { Ordering }
 import ./results
 import ./sheet { Sheet }
+import ./tree { Tree }
 
 // Orders a heat map's rows so that similar ones are side by side.
 data Options {
@@ -20,9 +21,11 @@ data Options {
   out: cli.File,    // a new folder for the results
   log2: Bool,       // compare each value x as log2(x + 1), and refuse a negative one
   scale: Bool,      // compare each row's z-scores, after any logarithm
+  // put the row with this label first, unless that scores worse than the old order
+  top: cli.AnyText?,
 }
 
-Options is cli.Cli { input as "TABLE", out as "OUT" }
+Options is cli.Cli { input as "TABLE", out as "OUT", top as "--top LABEL" }
 
 // No file is overwritten: all that's ever written is a folder whose name must be free.
 claim never uses files except [
@@ -42,6 +45,26 @@ fn read_sheet(file: cli.File, method: Method) -> Sheet {
   Sheet.parse(text, method) catch problem { fail Failure { message: "{file.text()}: {problem}" } }
 }
 
+// The row that --top names, if it was given.
+fn top_row(input: Sheet, options: Options) -> Int? {
+  label = (try options.top).text()
+  input.row_labeled(system.raw_name_bytes(label)) catch problem {
+    rows = match problem {
+      :missing => "no row"
+      :repeated => "more than one row"
+    }
+
+    fail Failure { message: "{options.input.text()}: {rows} has the label \"{label}\"" }
+  }
+}
+
+fn order_rows(old_tree: Tree, comparison: Comparison, top: Int?) -> Ordering {
+  row = top else return ordering.improve(old_tree, comparison.values())
+  ordering.improve_with_top(old_tree, comparison.values(), row) catch worse {
+    fail Failure { message: results.refusal(comparison.input.label(row), worse) }
+  }
+}
+
 fn save_failure(out: cli.File, cause: error.Error) -> Failure {
   Failure { message: "can't make the new folder {out.text()}: {cause}" }
 }
@@ -58,7 +81,23 @@ fn run(options: Options) {
       and any old_module.tree_of(rows, unscaled) returned old_tree {
         identical(rows, comparison.values())
           and identical(unscaled, comparison.unscaled)
-          and identical(best, ordering.improve(old_tree, comparison.values()))
+          and if best.top is some(top) {
+            identical(best, ordering.improve_with_top(old_tree, comparison.values(), top))
+          } else {
+            identical(best, ordering.improve(old_tree, comparison.values()))
+          }
+      }
+  }
+
+  // The first row that's saved is the one that --top names, and no option lets the score rise.
+  claim before results.save(_, comparison, best) {
+    best.new_score <= best.old_score
+      and if options.top is some(label) {
+        first = best.tree.order()[0]
+        best.top == first
+          and comparison.input.is_only_row_labeled(first, system.raw_name_bytes(label.text()))
+      } else {
+        best.top is none
       }
   }
 
@@ -70,6 +109,7 @@ fn run(options: Options) {
 
   method = Method { log2: options.log2, scale: options.scale }
   input = read_sheet(options.input, method)
+  top = top_row(input, options)
   results.check_can_save(options.out.path()) catch e { fail save_failure(options.out, e) }
 
   comparison = Comparison.of(input, method)
@@ -77,7 +117,7 @@ fn run(options: Options) {
     fail Failure { message: "{e}" }
   }
 
-  best = ordering.improve(old_tree, comparison.values())
+  best = order_rows(old_tree, comparison, top)
   results.save(options.out.path(), comparison, best) catch e { fail save_failure(options.out, e) }
 
   io.write_stdout(results.summary(comparison, best)) catch e {

@@ -160,10 +160,130 @@ test "--scale refuses a table with one column of measurements" with scenarios {
   })
 }
 
-test "the help describes both options" with scenarios {
+test "--top puts the named row first, in the table and in the tree" with scenarios {
+  with_table("gene,t0,t1\nd,16,0\nb,-3,4\nc,12,0\na,0,0\n", () => {
+    printed = summary("Rows: 4\nTop row: d", "24.524175", "21")
+    expect run_command("genes.csv out --top d") == printed
+    expect read_file("out/scores.txt") == printed.stdout
+    expect read_file("out/table.csv") == "gene,t0,t1\nd,16,0\nc,12,0\na,0,0\nb,-3,4\n"
+    expect read_file("out/tree.csv") == """
+      first_row,last_row,height,upper_position,upper_height,lower_position,lower_height
+      1,2,4,1,0,2,0
+      3,4,5,3,0,4,0
+      1,4,15.735165633801905,1.5,4,3.5,5
+
+      """
+  })
+}
+
+// Seven genes, of which the first, the sixth and the last have these labels.
+fn seven_genes(first: Str = "TP53", sixth: Str = "KRAS", last: Str = "BRCA1") -> Text {
+  "gene,t0,t1\n{first},0,10\nMDM2,1,5\nMYC,5,2\nEGFR,11,0\nACTB,2,21\n{sixth},23,3\n{last},19,8\n"
+}
+
+test "--top takes the best order that begins with the row, and keeps the old score" with scenarios {
+  with_table(seven_genes(), () => {
+    expect run_command("genes.csv out --top TP53")
+      == summary("Rows: 7\nTop row: TP53", "86.209127", "67.074953")
+  })
+}
+
+test "--top goes with the other options, and other labels may repeat" with scenarios {
+  rows = "x,1,7,31\nx,100,300,2000\n\"HLA-A, short\",63,15,1\nHLA-A,900,800,90\n"
+  with_table("gene,t0,t1,t2\n{rows}y,3,40,7\nz,10,500,200\n", () => {
+    values = "Values: log2(x + 1), then z-scores within each row"
+    expect run_command("genes.csv out --log2 --scale --top HLA-A")
+      == summary("Rows: 6\n{values}\nFlat rows: 0\nTop row: HLA-A", "5.3277273", "4.6708694")
+    for name in ["table", "compared"] {
+      expect (read_file("out/{name}.csv") else "").starts_with("gene,t0,t1,t2\nHLA-A,")
+    }
+  })
+}
+
+test "--top names a whole label, without CSV's quotes" with scenarios {
+  with_table(seven_genes("\"TP53, isoform a\"", "TP53"), () => {
+    expect run_command("--top 'TP53, isoform a' genes.csv out")
+      == summary("Rows: 7\nTop row: TP53, isoform a", "86.209127", "67.074953")
+  })
+}
+
+test "whatever follows --top is the label, and it's shown on one line" with scenarios {
+  (label, shown) = each(
+    ("", ""),
+    ("---", "---"),
+    ("--log2", "--log2"),
+    (" TNF-α\t", " TNF-α\t"),
+    ("\u{10feff}", "\u{10feff}"),  // In an argument, this is how a stray byte is escaped.
+    ("a\r\nb", `a\r\nb`),
+  )
+  with_table(seven_genes("\"{label}\""), () => {
+    // The simulated machine takes its arguments already escaped.
+    expect run_command("genes.csv out --top '{system.decode_file_name(label)}'")
+      == summary("Rows: 7\nTop row: {shown}", "86.209127", "67.074953")
+  })
+}
+
+test "--top with nothing after it is a wrong command line, and of two the last counts"
+    with scenarios {
+  with_table(genes, () => {
+    expect run_command("genes.csv out --top").exit_code == 2
+    expect read_file("out/table.csv") is none
+    expect run_command("genes.csv out --top b --top d")
+      == summary("Rows: 4\nTop row: d", "24.524175", "21")
+  })
+}
+
+test "a label that no row has is refused before the clustering" with scenarios {
+  with_table(seven_genes(), () => {
+    label = each("tp53", "gene")
+    expect run_command("genes.csv out --top {label}")
+      == refusal("genes.csv: no row has the label \"{label}\"")
+    expect OldModule.cluster_and_order never called
+    expect run_command("genes.csv out --top BRCA1")
+      == summary("Rows: 7\nTop row: BRCA1", "86.209127", "46.376356")
+  })
+}
+
+test "a label that two rows have is refused before the clustering" with scenarios {
+  with_table(seven_genes(last: "MYC"), () => {
+    expect run_command("genes.csv out --top MYC")
+      == refusal("genes.csv: more than one row has the label \"MYC\"")
+    expect OldModule.cluster_and_order never called
+    expect read_file("out/table.csv") is none
+  })
+}
+
+test "a mistake in the table is reported before a missing label" with scenarios {
+  with_table("gene,t0,t1\nMYC,1,2\nEGFR,NA,3\n", () => {
+    expect run_command("genes.csv out --top TP53")
+      == refusal("genes.csv: line 3, column 2: expected a number, but found \"NA\"")
+  })
+}
+
+test "--top is refused if it would score worse than the old order, however little" with scenarios {
+  (far, best, limit) =
+    each(("c,8\nd,10", "12", "10"), ("c,8000000000\nd,8000000002", "8000000004", "8000000002"))
+  with_table("gene,level\na,0\nb,1\n{far}\n", () => {
+    expect run_command("genes.csv out --top c") == refusal(
+      "can't put \"c\" first: the best order that begins with it scores {best}, "
+        + "which is worse than the old order's {limit}"
+    )
+    expect read_file("out/table.csv") is none
+    expect run_command("genes.csv out --top d").exit_code == 0  // The mirror image ties.
+  })
+}
+
+test "a table's only row can be named" with scenarios {
+  with_table("gene,level\na,1\n", () => {
+    expect run_command("genes.csv out --top a") == summary("Rows: 1\nTop row: a", "0", "0")
+  })
+}
+
+test "the help describes the options" with scenarios {
   with_table(genes, () => {
     help = run_command("--help").stdout
     expect ["--log2", "log2(x + 1)", "--scale", "z-scores"].all(words => help.contains(words))
+    expect help.contains("--top LABEL") and help.contains("put the row with this label first")
   })
 }
 

@@ -4,11 +4,11 @@ import printf
 import system
 import ./comparison { Comparison }
 import ./drawing
-import ./ordering { Ordering }
+import ./ordering { Ordering, WorseThanOld }
 
 // Both scores, with what a methods section has to say about them.
 pub fn summary(comparison: Comparison, ordering: Ordering) -> Text {
-  "Rows: {ordering.tree.row_count()}\n" + method_lines(comparison) + """
+  "Rows: {ordering.tree.row_count()}\n" + method_lines(comparison, ordering.top) + """
     Clustering: average linkage of Euclidean distances
     Score: sum of the Euclidean distances between neighboring rows
     Old score, with branches ordered by average value: {rounded(ordering.old_score)}
@@ -17,15 +17,21 @@ pub fn summary(comparison: Comparison, ordering: Ordering) -> Text {
     """
 }
 
-fn method_lines(comparison: Comparison) -> Text {
+fn method_lines(comparison: Comparison, top: Int?) -> Text {
   var lines = ""
   if values_wording(comparison.method.log2, comparison.method.scale) is some(wording) {
     lines.add("Values: {wording}\n")
   }
 
   if comparison.flat_row_count() is some(count) { lines.add("Flat rows: {count}\n") }
+  if top is some(row) {
+    lines.add("Top row: {on_one_line(comparison.input.label(row))}\n")
+  }
+
   lines
 }
+
+fn on_one_line(label: Str) -> Text { label.replace("\n", `\n`).replace("\r", `\r`) }
 
 table values_wording(log2: Bool, scale: Bool) -> Str? {
   false | false => none
@@ -35,6 +41,18 @@ table values_wording(log2: Bool, scale: Bool) -> Str? {
 }
 
 fn rounded(score: F64) -> Text { printf.format_double(score, 'g', 8) }
+
+// Why the row with this label can't come first.
+pub fn refusal(label: Str, worse: WorseThanOld) -> Text {
+  var best = rounded(worse.best_score), limit = rounded(worse.old_score)
+  if best == limit {
+    best = "{worse.best_score}"
+    limit = "{worse.old_score}"
+  }
+
+  "can't put \"{label}\" first: the best order that begins with it scores {best}, "
+    + "which is worse than the old order's {limit}"
+}
 
 // Makes a new folder. It appears whole or not at all, so a tree is never left beside a table from
 // another run.
