@@ -119,7 +119,7 @@ def check_compared(folder, given, options, printed):
     return levels, compared
 
 
-def check(name, genes, *options):
+def check(name, genes, *options, top_row=None):
     """Returns both scores, and the new order."""
     header = ["gene"] + [f"{hour} h" for hour in range(COLUMNS)]
     rows = [[f"gene {at}, putative"] + gene for at, gene in enumerate(genes)]
@@ -127,14 +127,17 @@ def check(name, genes, *options):
     with open(folder / "genes.csv", "w", newline="") as file:
         csv.writer(file).writerows([header] + rows)
 
+    top_option = [] if top_row is None else ["--top", rows[top_row][0]]
     start = time.monotonic()
-    printed = run_on(folder / "genes.csv", folder / "out", *options)
+    printed = run_on(folder / "genes.csv", folder / "out", *options, *top_option)
     seconds = time.monotonic() - start
 
     # Every row appears once, unchanged.
     new_header, *new_rows = read_csv(folder / "out/table.csv")
     assert new_header == header and sorted(new_rows) == sorted(rows)
     order = [number_of(row) for row in new_rows]
+    if top_option:
+        assert order[0] == top_row and f"\nTop row: {rows[top_row][0]}\nClustering: " in printed
 
     given = [[float(cell) for cell in gene] for gene in genes]
     levels, values = check_compared(folder, given, options, printed)
@@ -159,6 +162,8 @@ def check(name, genes, *options):
 
     padded = [None, *order, None]
     for first, last, *_ in nodes:
+        if top_option and first == 1:
+            continue  # Turning this one would move the named row.
         above, top, bottom, below = (padded[at] for at in (first - 1, first, last, last + 1))
         assert edges(above, top, bottom, below) <= edges(above, bottom, top, below) + 1e-9
 
@@ -199,9 +204,43 @@ def check_forms(genes, *options):
     assert run([], r'"subunit {}\""') == ordinary
 
 
+def check_each_top(values):
+    """Names each row of a small table, and tries every flip. Returns how many were refused."""
+    folder = pathlib.Path(tempfile.mkdtemp(dir="."))
+    lines = [f"g{at},{x},{y}\n" for at, (x, y) in enumerate(values)]
+    (folder / "genes.csv").write_text("".join(["gene,x,y\n", *lines]))
+
+    # Each node's first order is the old one.
+    orders = [[[row]] for row in range(len(values))]
+    for upper, lower, _ in order_by_average(values, cluster(values)):
+        pairs = [(a, b) for a in orders[upper] for b in orders[lower]]
+        orders.append([a + b for a, b in pairs] + [b + a for a, b in pairs])
+    old = score(values, orders[-1][0])
+
+    refused = 0
+    for top in range(len(values)):
+        least = min(score(values, order) for order in orders[-1] if order[0] == top)
+        out = folder / f"g{top}"
+        command = [os.environ["PROGRAM"], folder / "genes.csv", out, "--top", f"g{top}"]
+        run = subprocess.run(command, capture_output=True, text=True)
+        if least > old:
+            assert run.returncode == 1 and not run.stdout and not out.exists()
+            assert f'"g{top}"' in run.stderr and f"scores {least:.8g}," in run.stderr
+            refused += 1
+        else:
+            assert run.returncode == 0, run.stderr
+            order = [number_of(row) for row in read_csv(out / "table.csv")[1:]]
+            assert order[0] == top and order in orders[-1] and score(values, order) == least
+    return refused
+
+
 count = int(sys.argv[1]) if len(sys.argv) > 1 else 2000
-old, new, _ = check("cycling genes", [cycling_gene() for _ in range(count)])
+cycling = [cycling_gene() for _ in range(count)]
+old, new, order = check("cycling genes", cycling)
 assert new < old
+assert check("with their first on top", cycling, top_row=order[0]) == (old, new, order)
+same_old, higher, _ = check("with their middle one on top", cycling, top_row=order[count // 2])
+assert same_old == old and new <= higher
 check("mostly silent genes", [silent_gene() if at % 5 else cycling_gene() for at in range(count)])
 check_forms([cycling_gene() for _ in range(count)])
 
@@ -215,3 +254,7 @@ for options in (["--log2"], ["--scale"], ["--scale", "--log2"]):
     if "--scale" in options:
         assert sum(a % 6 != b % 6 for a, b in zip(order, order[1:])) == 5
 check_forms(counted, "--log2", "--scale")
+check("counted genes, with every option", counted, "--log2", "--scale", top_row=7)
+
+small_tables = [[[rng.gauss(0, 3), rng.gauss(0, 1)] for _ in range(7)] for _ in range(5)]
+assert 0 < sum(check_each_top(values) for values in small_tables) < 35
