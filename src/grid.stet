@@ -67,7 +67,6 @@ fn fill_band(top: Int, width: Size, edit band: [F64], cell: pure fn(Int, Int) ->
         }
       }
 
-      proof index_splits(row, column, width)
       band[row * width + column] = cell(top + row, column)
     }
   }
@@ -89,6 +88,7 @@ pub fn Grid.cheapest_cell(self) -> (Int, Int) {
 
   var best = 0
   for at, cost in @cells {
+    // `best` is the cheapest cell so far.
     invariant 0 <= best < @cells.size and every earlier in 0..at { @cells[best] <= @cells[earlier] }
 
     if cost < @cells[best] { best = at }

@@ -85,6 +85,10 @@ pub fn improve_with_top(old_tree: Tree, values: [List<F64>], top: Int) -> Orderi
     else panic("the search put the row first")
 
   (old_score, new_score) = (without_top.old_score, score(values, tree.order()))
+
+  // It scores no higher than the search's choice, or than the old order if that would do.
+  prove new_score <= score(values, best.order())
+  prove if old_tree.begins_with(top) { new_score <= old_score }
   if new_score > old_score { fail WorseThanOld { old_score, best_score: new_score } }
   Ordering { tree, old_score, new_score, top }
 }

@@ -188,8 +188,8 @@ proof fn no_flips_cost_less(search: Search, values: [List<F64>], flipped: Tree, 
 
     // A flipped join crosses its branches backward, and the tables are the same in both directions.
     ends_swap(search, join.upper, upper.first, upper.last)
-    ends_swap(search, join.lower, lower.first, lower.last)
-    ends_swap(search, node, ends.first, ends.last)
+    ends_swap(search, join.lower, lower.first, lower.last)  // So is the lower branch's,
+    ends_swap(search, node, ends.first, ends.last)          // and the join's own.
 
     (upper_cost, lower_cost) =
       (cost(values, tree, flipped, join.upper), cost(values, tree, flipped, join.lower))
@@ -226,7 +226,6 @@ proof fn route_is_bounded(
   claim search.least(search.tree.row_count() + at, first, last)
     <= upper + search.gap(above, below) + lower
 
-  ends_are_inside(search, join.upper, Ends { first, last: above })
   table_has_least_route(search, at, first, last)
   prove search.least(search.tree.row_count() + at, first, last)
     <= search.route(join, first, above, below, last)

@@ -266,7 +266,6 @@ proof fn two_crossings(
     }
   } by {
     partial = turned.cell(below - lower.start, first - upper.start)
-    prove cost <= search.least(join.lower, last, below) + partial
     sums_keep_order(
       partial,
       search.least(join.upper, first, above) + search.gap(above, below),
