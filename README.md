@@ -47,6 +47,16 @@ Use both for the patterns in raw counts. The logarithm comes first, whichever is
 
 The clustering, the heights, the flips and both scores use the compared numbers. The old order's averages are taken after any logarithm, but before scaling. The compared file has the saved table's header, labels, order and form, and its numbers read back exactly. For your methods section, a `Values:` line after `Rows:` says what was compared, and with `--scale` the next line counts the flat rows.
 
+## Starting with a row that you name
+
+    out/heatorder genes.csv ordered --top d
+
+**`--top LABEL`** puts that row first, and goes with the other options. Of the ways of flipping the branches that put it there, the command takes the one with the smallest sum, which may swap the root's two branches. If the order without `--top` already begins with that row, it's kept exactly. The saved table, the compared file, the coordinates and the new score all describe the order that begins with your row, and the old score is the same as without `--top`. For your methods section, a line such as `Top row: d` comes just before `Clustering:`.
+
+LABEL has to equal a row's whole label as it's read, without CSV's quotes. Case and spaces count, and the header isn't a row. If no row has that label, or more than one has, it's refused before the clustering. Other labels may repeat.
+
+**Some rows can't be first.** The new score is never allowed to be greater than the old one, and for some rows even the best order that begins with them scores higher. With the levels 0, 1, 8 and 10, starting with 8 scores 12 against the old order's 10. The command then gives both scores, exits with 1 and saves nothing. It only finds that out after the clustering. It's likeliest in a small table, or one whose old order was already nearly the best.
+
 ## Tables with tabs
 
 **R's header.** R's `write.table` puts no cell above the labels. A table with tabs is read that way if more than half of its rows have exactly one cell more than the header. Every row then needs that width. The saved header is one cell short too. With any other separator a short header is refused, since `a,1,5` may hold a decimal comma.
@@ -65,14 +75,15 @@ The proofs are about runs that finish. That a run finishes, without running out 
 - **The compared file.** It has the saved table's header, labels, order and form. Each of its rows is worked out from the same row of the saved table, by the options that were given, with the logarithm first. Its numbers are the ones that are clustered and scored. A row is flat only if its values, after any logarithm, are all equal, and every such row gets z-scores of exactly 0. The proof stops at the arithmetic of a logarithm and of the other rows' z-scores.
 - **Tabs.** Such a table with tabs is always accepted and split at its tabs. So is one with R's header, and a plain one that has no lone CR, unless a comma, a semicolon or a bar also makes every row as wide as the header and end in a number. A file like that is never read in either of those two forms. That the right one of those three separators is chosen is only tested.
 - **The tree.** It's the one that Python gave for the compared numbers, with some branches flipped. With `--scale`, Python is also given the unscaled values to average. Each cluster keeps its rows and its height, and its rows are side by side.
-- **No other flips are better,** for a tree of any size, when the differences between neighbors are added up branch by branch, rounding each time. The command uses those best flips unless their score is no lower than the old order's. A score adds the same differences but rounds only once, so in a near tie another order could score lower by rounding alone. That this gap is tiny beside the whole score is only tested. With one huge outlier, such as 1e20, it can hide all that the other rows would gain.
+- **The top row.** With `--top`, the first row under the saved header is the only one that has your label. A label that just one row has is always found. If the order without `--top` begins with that row, it's the one that's saved.
+- **No other flips are better,** for a tree of any size, when the differences between neighbors are added up branch by branch, rounding each time. The command uses those best flips unless their score is no lower than the old order's. A score adds the same differences but rounds only once, so in a near tie another order could score lower by rounding alone. That this gap is tiny beside the whole score is only tested. With one huge outlier, such as 1e20, it can hide all that the other rows would gain. With `--top`, the same goes for the flips that put your row first: unless the order without `--top` is kept, the saved one scores no higher than the best of them. A row is only refused for its score if those best flips score higher than the old order, and never if the old order begins with it. So in a near tie, rounding alone can get a row refused.
 - **The scores** are those of the old order and of the saved one, and each adds every pair of neighboring rows once. The proof stops at the distance between two rows, and at the library call that does the adding.
 - **The coordinates.** Each cluster's `first_row`, `last_row` and `height` are its own. Each of its branches starts at its row, or at the middle and height of its own bracket. No bracket is upside down, reaches outside its rows, or is lower than its branches. The proof stops at these numbers, before they're written as text.
 - **Saving.** A save that succeeds leaves out none of the three files, nor the compared one if there's an option. They're made from the same table and order, and what's printed is the text of scores.txt. The command writes nothing but a new folder, and never asks to replace an existing one. The proof stops where each file's text is handed over to be written.
 
 ## What's checked on every run
 
-- The new score is never greater than the old one. The command scores both orders, and keeps the old one unless the new one is lower. It's proved that this comparison is made on the right two orders.
+- The new score is never greater than the old one. The command scores both orders, and keeps the old one unless the new one is lower. With `--top`, it refuses an order that scores higher. It's proved that this comparison is made on the right two orders.
 - With `--scale`, the z-scores of each row that isn't flat have mean 0 and standard deviation 1, to within 1e-9. It's proved that no such row skips this check.
 - Each number in the compared file reads back exactly. A failure of this check or the last would stop the command before it saved anything.
 - Python's answer is one tree over all the rows, whose heights are finite, never negative and in order from the lowest. It's proved that this check passes just such trees.
@@ -82,9 +93,11 @@ The proofs are about runs that finish. That a run finishes, without running out 
 
 - The old module's clustering and ordering, passing the numbers to and from Python, and the message if Python is killed.
 - That the logarithms and z-scores are the right ones, and that no row fails the two checks on them. They're compared with exact or higher-precision arithmetic, on huge, tiny and nearly equal values too. A script checks all four files on 600 rows, with each choice of options.
-- The `Values:` and `Flat rows:` lines, and that the old order goes by the unscaled averages.
+- The `Values:`, `Flat rows:` and `Top row:` lines, and that the old order goes by the unscaled averages.
 - That a distance is the Euclidean one, and the same in both directions, and that a score's sum is exact.
 - That rounding hides no better order, in tables without such an outlier. The result is compared with every flip on up to 9 rows, with a plain search on 40, with a known best order on 100, and with turning over each single cluster on 2,000.
+- That rounding hides no better order with `--top` either, and that the last row of the old order, or of the one without `--top`, is never refused for its score. The result is compared with every flip on up to 9 rows and with a plain search on 40, and a script checks the files on 2,000.
+- `--top`'s messages, and that a bad label is refused after a mistake in the table but before the clustering.
 - Choosing any separator but the tab, that a number such as 1,5 isn't cut in two, and the messages for a bad table.
 - That a table with R's header, or a plain one, gets the same order, tree and scores as an ordinary one. A script compares them on 2,000 rows.
 - Writing the coordinates and the scores as text. A script checks all three files against the old module on 2,000 rows.
