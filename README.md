@@ -69,17 +69,28 @@ There's one limit: stray quotes that happen to pair up by CSV's rules are read a
 
 ## What's proved
 
-The proofs are about runs that finish. That a run finishes, without running out of memory or stopping on one of the checks below, is only tested.
+The proofs are about runs that finish, and have these gaps:
 
-- **The table.** With any options, and read as CSV, the new table has your file's header and then each of its rows exactly once, with every cell's text unchanged. A plain table has those lines themselves, byte for byte, and a table is only taken as plain if it's split at tabs and isn't valid CSV that way. With no option, the numbers that are clustered and scored are those in each row's own cells. The parser accepts every CSV table that has a header and at least one row, all of one width, with a label and then numbers from -1e100 to 1e100. With `--log2` it accepts those with no negative value, with `--scale` those with two or more columns of measurements, and it lets no others through. All of this is for the separator that was chosen.
-- **The compared file.** It has the saved table's header, labels, order and form. Each of its rows is worked out from the same row of the saved table, by the options that were given, with the logarithm first. Its numbers are the ones that are clustered and scored. A row is flat only if its values, after any logarithm, are all equal, and every such row gets z-scores of exactly 0. The proof stops at the arithmetic of a logarithm and of the other rows' z-scores.
-- **Tabs.** Such a table with tabs is always accepted and split at its tabs. So is one with R's header, and a plain one that has no lone CR, unless a comma, a semicolon or a bar also makes every row as wide as the header and end in a number. A file like that is never read in either of those two forms. That the right one of those three separators is chosen is only tested.
-- **The tree.** It's the one that Python gave for the compared numbers, with some branches flipped. With `--scale`, Python is also given the unscaled values to average. Each cluster keeps its rows and its height, and its rows are side by side.
-- **The top row.** With `--top`, the first row under the saved header is the only one that has your label. A label that just one row has is always found. If the order without `--top` begins with that row, it's the one that's saved.
-- **No other flips are better,** for a tree of any size, when the differences between neighbors are added up branch by branch, rounding each time. The command uses those best flips unless their score is no lower than the old order's. A score adds the same differences but rounds only once, so in a near tie another order could score lower by rounding alone. That this gap is tiny beside the whole score is only tested. With one huge outlier, such as 1e20, it can hide all that the other rows would gain. With `--top`, the same goes for the flips that put your row first: unless the order without `--top` is kept, the saved one scores no higher than the best of them. A row is only refused for its score if those best flips score higher than the old order, and never if the old order begins with it. So in a near tie, rounding alone can get a row refused.
-- **The scores** are those of the old order and of the saved one, and each adds every pair of neighboring rows once. The proof stops at the distance between two rows, and at the library call that does the adding.
-- **The coordinates.** Each cluster's `first_row`, `last_row` and `height` are its own. Each of its branches starts at its row, or at the middle and height of its own bracket. No bracket is upside down, reaches outside its rows, or is lower than its branches. The proof stops at these numbers, before they're written as text.
-- **Saving.** A save that succeeds leaves out none of the three files, nor the compared one if there's an option. They're made from the same table and order, and what's printed is the text of scores.txt. The command writes nothing but a new folder, and never asks to replace an existing one. The proof stops where each file's text is handed over to be written.
+- **The separator.** The rules below are about your table as split at the separator that the command chose. Apart from the rule on tabs, that choice is only tested, and a wrong one may give no warning. `gene;level, mean` over `a;1 234,5` is split at its commas, so the value is taken to be 5.
+- **The arithmetic.** That a logarithm, a z-score, a distance or a score's sum comes out right is only tested.
+- **The text.** The scores and the coordinates are proved as numbers. Writing them as text, and putting the files on the disk, are only tested.
+- **Python.** Nothing is proved about what the old module does.
+
+Within those limits:
+
+- **Your rows are kept.** With any options, the saved table has your header and then each of your rows exactly once, with every cell's text unchanged. A plain table keeps each line's text, quotes and all.
+- **Good tables are accepted.** A good table has a header and at least one row, all of one width, and each row has a label and then numbers from -1e100 to 1e100. The options add just two refusals of such a table: a negative value with `--log2`, and a single column of measurements with `--scale`.
+- **Tabs.** A good table with tabs is always split at its tabs. So is one with R's header, or a plain one with no lone CR, unless it also reads as CSV: that is, a comma, a semicolon or a bar makes every row as wide as the header and end in a number. Such a file is never read as R's or as plain. A table is only plain if it's split at tabs and breaks CSV's rules.
+- **The compared numbers** are the ones that are clustered and scored. With neither `--log2` nor `--scale`, they're each row's own. Otherwise they're in the compared file, which has the saved table's header, labels, order and form. Each of its rows is worked out from the same row of the saved table, by your options, with the logarithm first. With `--scale`, a row whose values are all equal after any logarithm gets z-scores of exactly 0, and no other row is flat.
+- **The tree** is the one that Python gave for the compared numbers, with some branches flipped. Each cluster keeps its rows and its height, and its rows are side by side. With `--scale`, Python is also given the unscaled values to average.
+- **No other flips are better,** apart from rounding, for a tree of any size. The command saves the best flips, or the old order if they score no lower.
+- **The top row.** With `--top`, the first row under the saved header is the only one with your label. A label that just one row has is always found. If the order without `--top` begins with that row, that order is saved. Otherwise, no other flips that put it first are better, apart from rounding.
+- **A row is refused for its score** only if the best flips that put it first score higher than the old order. The old order's own first row never is.
+- **The scores** are those of the old order and of the saved one, and each counts every pair of neighboring rows once.
+- **The coordinates.** Each cluster's `first_row`, `last_row` and `height` are its own. Each of its branches starts at its row, or at the middle and height of its own bracket. No bracket is upside down, reaches outside its rows, or is lower than its branches.
+- **Saving.** A save that succeeds has all three files, and the compared one too with `--log2` or `--scale`. They're made from the same table and order, and what's printed is the text of scores.txt. The command writes nothing but a new folder, and never asks to replace an existing one.
+
+**What rounding can hide.** The search for the best flips rounds after each addition, and it's by those sums that they're proved best. A printed score is rounded only once. So in a near tie another order may score slightly lower, or `--top` may refuse a row for rounding alone. That the difference is tiny beside the whole score is only tested. One huge outlier, such as 1e20, can hide all the differences among the other rows. They may then keep their old order, and `--top` may accept an order that's really worse than the old one, since the two scores come out equal.
 
 ## What's checked on every run
 
@@ -91,11 +102,12 @@ The proofs are about runs that finish. That a run finishes, without running out 
 
 ## What's only tested
 
+- That a run finishes, without running out of memory or stopping on one of the checks above.
 - The old module's clustering and ordering, passing the numbers to and from Python, and the message if Python is killed.
 - That the logarithms and z-scores are the right ones, and that no row fails the two checks on them. They're compared with exact or higher-precision arithmetic, on huge, tiny and nearly equal values too. A script checks all four files on 600 rows, with each choice of options.
 - The `Values:`, `Flat rows:` and `Top row:` lines, and that the old order goes by the unscaled averages.
 - That a distance is the Euclidean one, and the same in both directions, and that a score's sum is exact.
-- That rounding hides no better order, in tables without such an outlier. The result is compared with every flip on up to 9 rows, with a plain search on 40, with a known best order on 100, and with turning over each single cluster on 2,000.
+- That rounding hides no better order, in tables without a huge outlier. The result is compared with every flip on up to 9 rows, with a plain search on 40, with a known best order on 100, and with turning over each single cluster on 2,000.
 - That rounding hides no better order with `--top` either, and that the last row of the old order, or of the one without `--top`, is never refused for its score. The result is compared with every flip on up to 9 rows and with a plain search on 40, and a script checks the files on 2,000.
 - `--top`'s messages, and that a bad label is refused after a mistake in the table but before the clustering.
 - Choosing any separator but the tab, that a number such as 1,5 isn't cut in two, and the messages for a bad table.
