@@ -1,7 +1,7 @@
 # Notes
 
 ## Open questions about the spec
-- **Should `--top` be allowed to score worse than the old order?** For some rows, even the best order that begins with them has a greater sum than the old order. SPEC.md says that the sum is never greater (rule 4), and the ticket for `--top` doesn't lift that. So such a run is refused, and its message gives both scores. If the first row matters more, rule 4 needs an exception for `--top`.
+None.
 
 ## Rules that must always hold
 1. With any options, every row of my table appears exactly once, under my header, with its label and values unchanged.
@@ -30,7 +30,7 @@
 - If no flips lower the score, the old order is kept exactly, unless `--top` needs another row first.
 - An order ties with its mirror image, so the root's two branches stay as the old module put them, unless `--top` names a row in the lower one.
 - If the order without `--top` already begins with the named row, it's kept exactly. The old score never depends on `--top`.
-- `--top` is refused if its order would score higher than the old one, by however little. A tie is accepted.
+- `--top` is refused if its order would score higher than the old one, by however little, and even by rounding alone. A tie is accepted.
 - `--top`'s label has to equal the whole label of exactly one row, as it's read, and the header isn't a row. That's checked after the table, and before the results' folder and the clustering.
 - Whatever follows `--top` is the label, even if it's empty or begins with a dash. If `--top` is given twice, the last one counts.
 - With `--top` the summary gets a `Top row:` line, just before `Clustering:`. A line break in the label is shown there as `\n` or `\r`, so that it stays one line.
