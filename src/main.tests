@@ -82,6 +82,15 @@ fn summary(first_lines: Str, old_score: Str, new_score: Str) -> CommandResult {
   CommandResult { stdout }
 }
 
+test "quotes that settle a table's separator are saved, so it's accepted again" with scenarios {
+  text = "\"symbol|id\",level\n\"TP53|7157\",1\n\"MYC|4609\",5\n"
+  with_table(text, () => {
+    expect run_command("genes.csv out") == summary("Rows: 2", "4", "4")
+    expect run_command("out/table.csv again") == summary("Rows: 2", "4", "4")
+    expect read_file("out/table.csv") == text
+  })
+}
+
 const counts = "gene,early,late\nd,65535,0\nb,-0,15\nc,4095,0\na,3,1\n"
 
 test "--log2 compares logarithms, and saves them beside the table's own cells" with scenarios {
