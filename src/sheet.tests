@@ -274,6 +274,42 @@ test "with any other separator, stray quotes are refused" (seed: u32) {
   expect Sheet.parse(written_plainly(table, each(",", ";", "|"))) fails _
 }
 
+// A cell as it stands in a file: in quotes if it needs them, and otherwise by chance.
+fn maybe_quoted(cell: Str, separator: Str, edit rng: random.Rng) -> Text {
+  needs_quotes = [separator, "\"", "\r", "\n"].any(piece => cell.contains(piece))
+  if needs_quotes or rng.below(2) == 0 { `"` + cell.replace(`"`, `""`) + `"` } else { cell }
+}
+
+// A table as it stands in a file. Its last label is always quoted, which settles the separator.
+fn partly_quoted_table(separator: Str, seed: u32) -> List<List<Text>> {
+  pieces = [`"`, ",", ";", "|", "\t", "\n", "\r\n", "\r", "\u{feff}", `\.`, " ", "α", "7"]
+  var rng = random.new(seed), table = marked_table("", ["0", "250", "-1.50", " 2e-3"], seed)
+  for at, edit row in table {
+    for column, edit cell in row {
+      if at == 0 or column == 0 {
+        cell = List.filled_by(rng.below(4), _ => pieces[rng.below(pieces.size)]).join("")
+      }
+
+      cell = maybe_quoted(cell, separator, edit rng)
+    }
+  }
+
+  edit label = table[table.size - 1][0]
+  if not label.starts_with(`"`) { label = `"` + label + `"` }
+  table
+}
+
+test "each cell is saved just as it was written, and the saved table is read alike" (seed: u32) {
+  separator = each(",", ";", "|", "\t")
+  var table = partly_quoted_table(separator, seed)
+  mark = if table[0][0].starts_with("\u{feff}") { "\u{feff}" } else { each("", "\u{feff}") }
+  text = mark + written_plainly(table, separator, each("\n", "\r\n", "\n\r\n"))
+
+  table[1..].reverse()
+  expect swapped(text) == mark + written_plainly(table, separator)
+  expect Sheet.parse(swapped(text)).values == Sheet.parse(text).values.reversed()
+}
+
 test "any label survives being written and read" (first: Text, second: Text) {
   var text = "gene,a\n"
   csv.add_exact_row(edit text, [first, "1"], ',')
@@ -314,6 +350,22 @@ test halved {
   "\u{feff}gene;a\r\nTNF-α;1\r\n;2\r\n"      => "\u{feff}gene;a\n;1\nTNF-α;0.5\n"
   "\"a\"\t\"b\"\n\"x\"\t2\t4\n\"y\"\t6\t8\n" => "a\tb\ny\t3\t4\nx\t1\t2\n"
   "\"a\"\n\"x\"\t2\nsubunit B\"\t4\n"        => "\"a\"\nsubunit B\"\t2\n\"x\"\t1\n"
+}
+
+test "with other numbers, the names keep their quotes and the numbers get none" (seed: u32) {
+  separator = each(",", ";", "|", "\t")
+  var table = partly_quoted_table(separator, seed)
+  text = "\u{feff}" + written_plainly(table, separator)
+
+  for edit row in table[1..] {
+    for edit cell in row[1..] {
+      value = cell.replace(`"`, "").trim().to_float() else panic("it's a number")
+      cell = "{value / 2.0}"
+    }
+  }
+
+  table[1..].reverse()
+  expect halved(text) == "\u{feff}" + written_plainly(table, separator)
 }
 
 test "any number that's put in a table reads back exactly" (bits: u64, fraction: u32) {
