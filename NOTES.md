@@ -4,7 +4,7 @@
 None.
 
 ## Rules that must always hold
-1. With any options, every row of my table appears exactly once, under my header, with its label and values unchanged.
+1. With any options, every row of my table appears exactly once, under my header, and each cell has its own text and its own quotes.
 2. Each cluster of the old tree still has the same rows, and they're side by side.
 3. Each cluster joins at the same height as before.
 4. The sum of the differences between neighboring rows is never greater than in the old order, even with `--top`.
@@ -38,7 +38,8 @@ None.
 - The separator is the first of tab, semicolon, bar and comma with which at least half of the rows have the right width and end in a number. It's kept, and so is a byte-order mark.
 - A table with R's header, or a plain one, gives way to a semicolon, bar or comma with which every row is as wide as the header and ends in a number. So `gene,level` over `a,→1`, with → for a tab, is a CSV file, and so is `level, mean` over `a→1,5`.
 - A number with commas, such as 1,5 or 1,234.5, counts in choosing the separator, and is then refused. So an ambiguous table, such as `symbol|id,level` over `TP53|7157,1`, is refused, since that could be a decimal comma. Tabs or quoted labels settle it.
-- Cells keep their exact text, even one that a spreadsheet would take for a formula. They're only quoted where needed, and never in a plain table. Lines end in LF, and blank lines are dropped. A line of spaces or tabs isn't blank.
+- Cells keep their exact text, even one that a spreadsheet would take for a formula. Lines end in LF, and blank lines are dropped. A line of spaces or tabs isn't blank.
+- One blank line is kept if the header came after it and begins with a byte-order mark, outside quotes, in a table that isn't plain. A reader would otherwise take that mark for the file's.
 - A CR with no LF after it is refused, unless it's inside CSV's quotes. So a plain table can't hold one.
 - A value outside -1e100 to 1e100 is refused, so that distances can't overflow.
 - Python's tree is refused unless its heights are finite, never negative, and in order from the lowest join to the root.

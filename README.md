@@ -22,7 +22,7 @@ The table is UTF-8 CSV or TSV. Its first line is always taken as the header, and
 
 | File | What it holds |
 |-|-|
-| table.csv, or table.tsv | The reordered table, with your own cells |
+| table.csv, or table.tsv | The reordered table, with your own cells. One that came in CSV's quotes keeps them, and no other gets any |
 | compared.csv, or compared.tsv | Only with `--log2` or `--scale`: the same table with the compared numbers, to color the heat map from |
 | scores.txt | What was printed |
 | tree.csv | A line for each cluster, from the lowest to the root |
@@ -45,7 +45,7 @@ With no option, rows are compared by their values, so two genes that rise and fa
 
 Use both for the patterns in raw counts. The logarithm comes first, whichever is typed first. Logarithms are rounded to about 16 digits, so a row whose values differ only in their last digit or two can then be flat.
 
-The clustering, the heights, the flips and both scores use the compared numbers. The old order's averages are taken after any logarithm, but before scaling. The compared file has the saved table's header, labels, order and form, and its numbers read back exactly. For your methods section, a `Values:` line after `Rows:` says what was compared, and with `--scale` the next line counts the flat rows.
+The clustering, the heights, the flips and both scores use the compared numbers. The old order's averages are taken after any logarithm, but before scaling. The compared file has the saved table's header, labels, order and form. Its header and labels keep their quotes, and its numbers, which are never quoted, read back exactly. For your methods section, a `Values:` line after `Rows:` says what was compared, and with `--scale` the next line counts the flat rows.
 
 ## Starting with a row that you name
 
@@ -63,7 +63,7 @@ LABEL has to equal a row's whole label as it's read, without CSV's quotes. Case 
 
 A file that also reads as CSV, with every row as wide as the header and ending in a number, is taken as CSV. With → for a tab, `level, mean` over `a→1,5` has the label `a→1` and the value 5, with no warning, even if you meant R's header and a decimal comma.
 
-**Quotes.** If all of a table's quotes follow CSV's rules, they're read as quoting, and cells are saved with quotes only where they need them. Any other table with tabs, such as one with the label `subunit B"`, is *plain* throughout. Each line is a row, only tabs divide it, and a quote is an ordinary character, so a number in quotes is refused. Its header and rows are saved exactly as they were written. It may have R's header. With any other separator, stray quotes are refused.
+**Quotes.** If all of a table's quotes follow CSV's rules, they're read as quoting, and so aren't part of a label, though they're saved. Any other table with tabs, such as one with the label `subunit B"`, is *plain* throughout. Each line is a row, only tabs divide it, and a quote is an ordinary character, so a number in quotes is refused. Its header and rows are saved exactly as they were written. It may have R's header. With any other separator, stray quotes are refused.
 
 There's one limit: stray quotes that happen to pair up by CSV's rules are read as quoting, even across lines. If a table's only quotes are in the label `"open` and, further down, `subunit B"`, then all that's between them becomes one label, with no warning. So check the count of rows that's printed. Reordering can make such a pair too, which matters if you give the saved table to the command again.
 
@@ -78,10 +78,10 @@ The proofs are about runs that finish, and have these gaps:
 
 Within those limits:
 
-- **Your rows are kept.** With any options, the saved table has your header and then each of your rows exactly once, with every cell's text unchanged. A plain table keeps each line's text, quotes and all.
+- **Your rows are kept.** With any options, the saved table has your header and then each of your rows exactly once, with every cell's text unchanged. A plain table keeps each line's text, quotes and all. In any other, each cell is written with the quotes that it was found to have. Finding them, and that a CSV reader gets the same cells back, are checked on every run.
 - **Good tables are accepted.** A good table has a header and at least one row, all of one width, and each row has a label and then numbers from -1e100 to 1e100. The options add just two refusals of such a table: a negative value with `--log2`, and a single column of measurements with `--scale`.
 - **Tabs.** A good table with tabs is always split at its tabs. So is one with R's header, or a plain one with no lone CR, unless it also reads as CSV: that is, a comma, a semicolon or a bar makes every row as wide as the header and end in a number. Such a file is never read as R's or as plain. A table is only plain if it's split at tabs and breaks CSV's rules.
-- **The compared numbers** are the ones that are clustered and scored. With neither `--log2` nor `--scale`, they're each row's own. Otherwise they're in the compared file, which has the saved table's header, labels, order and form. Each of its rows is worked out from the same row of the saved table, by your options, with the logarithm first. With `--scale`, a row whose values are all equal after any logarithm gets z-scores of exactly 0, and no other row is flat.
+- **The compared numbers** are the ones that are clustered and scored. With neither `--log2` nor `--scale`, they're each row's own. Otherwise they're in the compared file, which has the saved table's header, labels, order and form, and no quotes but theirs. Each of its rows is worked out from the same row of the saved table, by your options, with the logarithm first. With `--scale`, a row whose values are all equal after any logarithm gets z-scores of exactly 0, and no other row is flat.
 - **The tree** is the one that Python gave for the compared numbers, with some branches flipped. Each cluster keeps its rows and its height, and its rows are side by side. With `--scale`, Python is also given the unscaled values to average.
 - **No other flips are better,** apart from rounding, for a tree of any size. The command saves the best flips, or the old order if they score no lower.
 - **The top row.** With `--top`, the first row under the saved header is the only one with your label. A label that just one row has is always found. If the order without `--top` begins with that row, that order is saved. Otherwise, no other flips that put it first are better, apart from rounding.
@@ -97,6 +97,7 @@ Within those limits:
 - The new score is never greater than the old one. The command scores both orders, and keeps the old one unless the new one is lower. With `--top`, it refuses an order that scores higher. It's proved that this comparison is made on the right two orders.
 - With `--scale`, the z-scores of each row that isn't flat have mean 0 and standard deviation 1, to within 1e-9. It's proved that no such row skips this check.
 - Each number in the compared file reads back exactly. A failure of this check or the last would stop the command before it saved anything.
+- Unless the table is plain, its cells with the quotes that were found give back your file byte for byte, apart from line endings and blank lines. A CSV reader also finds just the header and the reordered rows in the saved table, and in the compared file. It's proved that no such table skips these checks. A failure would stop the command with nothing saved.
 - Python's answer is one tree over all the rows, whose heights are finite, never negative and in order from the lowest. It's proved that this check passes just such trees.
 - No distance or score is negative or NaN. One that was would stop the command before it saved anything.
 
@@ -111,6 +112,7 @@ Within those limits:
 - That rounding hides no better order with `--top` either, and that the last row of the old order, or of the one without `--top`, is never refused for its score. The result is compared with every flip on up to 9 rows and with a plain search on 40, and a script checks the files on 2,000.
 - `--top`'s messages, and that a bad label is refused after a mistake in the table but before the clustering.
 - Choosing any separator but the tab, that a number such as 1,5 isn't cut in two, and the messages for a bad table.
+- That a saved table with a quoted label is accepted again, with the same numbers.
 - That a table with R's header, or a plain one, gets the same order, tree and scores as an ordinary one. A script compares them on 2,000 rows.
 - Writing the coordinates and the scores as text. A script checks all three files against the old module on 2,000 rows.
 - That the folder appears whole or not at all, and that an existing one is refused.

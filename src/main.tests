@@ -52,7 +52,8 @@ test "a table with tabs keeps them" with scenarios {
 test "R's header, with no cell above the labels, is read and saved" with scenarios {
   with_table("\"early\"\t\"late\"\n\"d\"\t16\t0\n\"b\"\t-3\t4\n\"c\"\t12\t0\n\"a\"\t0\t0\n", () => {
     expect run_command("genes.csv out") == CommandResult { stdout: scores }
-    expect read_file("out/table.tsv") == "early\tlate\nb\t-3\t4\na\t0\t0\nc\t12\t0\nd\t16\t0\n"
+    expect read_file("out/table.tsv")
+      == "\"early\"\t\"late\"\n\"b\"\t-3\t4\n\"a\"\t0\t0\n\"c\"\t12\t0\n\"d\"\t16\t0\n"
     expect run_command("out/table.tsv again") == CommandResult { stdout: scores }
   })
 }

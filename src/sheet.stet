@@ -1,8 +1,7 @@
 // The biologist's table: a header, and then rows that each have a label and some measurements.
-part proofs/sheet
-
 import csv
 import ./method { Method }
+import ./quoting { spelled_row, spells }
 import ./raw_table { RawTable, are_lines_of, cells_in, has_no_lone_cr, lines_in }
 import ./separators
 
@@ -16,7 +15,8 @@ pub type Sheet {
   is_plain: Bool,             // If so, no quote was removed from a cell, and none may be added.
   has_byte_order_mark: Bool,  // Without its mark, Excel would garble a label such as TNF-α.
   header: List<Text>,
-  rows: List<List<Text>>,  // Cells are written back from this text, so 1.50 stays 1.50.
+  rows: List<List<Text>>,    // Cells are written back from this text, so 1.50 stays 1.50.
+  quoted: List<List<Bool>>,  // Which cells came in CSV's quotes. The first list is the header's.
   pub readonly values: List<List<F64>>,
 }
   claim @rows.size == @values.size and @header.size >= 1
@@ -27,6 +27,9 @@ pub type Sheet {
   claim every cells in @rows {
     cells.size == @header.size or @separator == '\t' and cells.size == @header.size + 1
   }
+
+  claim @quoted.size == @rows.size + 1 and @quoted[0].size == @header.size
+  claim every at, cells in @rows { @quoted[at + 1].size == cells.size }
 
 // Whether these are the numbers that the cells after the label spell, and all are within range.
 spec fn are_read_from(values: [F64], cells: [Text]) -> Bool {
@@ -69,15 +72,16 @@ Problem is Shown {
 
 fn Cell.place(self) -> Text { "line {@line}, column {@column}" }
 
-// Whether this has the text's header and every one of its rows, in order, and nothing else. If it's
-// plain, each of them also gives back its own line.
+// Whether this has the text's header and every one of its rows, in order, and nothing else. Each of
+// them also gives back its own line, quotes and all.
 pub spec fn Sheet.is_read_from(self, text: Str) -> Bool {
   @has_byte_order_mark == text.starts_with(byte_order_mark)
     and if @is_plain {
       are_lines_of([@header] + @rows, text)
-        and every at, cells in [@header] + @rows { @line(cells) == lines_in(text)[at] + "\n" }
+        and every at, cells in [@header] + @rows { @line(cells, []) == lines_in(text)[at] + "\n" }
     } else {
       csv.has_same_cells([@header] + @rows, cells_in(text, @separator))
+        and spells(csv.without_bom(text, true), [@header] + @rows, @quoted, @separator)
     }
 }
 
@@ -172,8 +176,14 @@ pub fn Sheet.parse(text: Str, method: Method = Method {}) -> Sheet {
   has_byte_order_mark = text.starts_with(byte_order_mark)
   (separator, is_plain) = (raw.separator, raw.is_plain)
   var rows = raw.into_rows()
+  quoted = if is_plain {
+    rows.map(cells => List.filled(cells.size, false))
+  } else {
+    quoting.find(text.trim_prefix(byte_order_mark), rows, separator)
+  }
+
   header = rows.remove(0)
-  Sheet { separator, is_plain, has_byte_order_mark, header, rows, values }
+  Sheet { separator, is_plain, has_byte_order_mark, header, rows, quoted, values }
 }
 
 // Reads the numbers in each row, or fails with the mistake that comes first in the file.
@@ -247,15 +257,19 @@ pub fn Sheet.row_labeled(self, label: [u8]) -> Int {
   row
 }
 
-// Whether the two tables differ in nothing but their numbers.
+// Whether this differs from the other table in nothing but its numbers, which have no quotes.
 pub spec fn Sheet.has_form_of(self, other: Sheet) -> Bool {
   @separator == other.separator
     and @is_plain == other.is_plain
     and @has_byte_order_mark == other.has_byte_order_mark
     and @header == other.header
+    and @quoted[0] == other.quoted[0]
     and @rows.size == other.rows.size
     and every at, cells in @rows {
-      cells.size == other.rows[at].size and cells[0] == other.rows[at][0]
+      cells.size == other.rows[at].size
+        and cells[0] == other.rows[at][0]
+        and @quoted[at + 1][0] == other.quoted[at + 1][0]
+        and not @quoted[at + 1][1..].has(true)
     }
 }
 
@@ -265,12 +279,17 @@ pub fn Sheet.with_values(self, take values: List<List<F64>>) -> Sheet {
   claim result.has_form_of(self) and identical(result.values, old values)
 
   rows = List.filled_by(@rows.size, at => cells_of(@rows[at][0], values[at]))
+  quoted = List.filled_by(@quoted.size, at => {
+    List.filled_by(@quoted[at].size, column => @quoted[at][column] and (at == 0 or column == 0))
+  })
+
   Sheet {
     separator: @separator,
     is_plain: @is_plain,
     has_byte_order_mark: @has_byte_order_mark,
     header: @header,
     rows,
+    quoted,
     values,
   }
 }
@@ -298,24 +317,31 @@ fn exact_text(value: F64) -> Text {
 }
 
 // A row of cells as a line of the file.
-spec fn Sheet.line(self, cells: [Text]) -> [u8] {
+spec fn Sheet.line(self, cells: [Text], quoted: [Bool]) -> [u8] {
   if @is_plain { return cells.join("\t") + "\n" }
-  csv.format_row(cells, cells.size, @separator) + "\n"
+  spelled_row(cells, quoted, @separator) + "\n"
 }
 
-spec fn Sheet.first_line(self) -> [u8] {
-  if @has_byte_order_mark { byte_order_mark + @line(@header) } else { @line(@header) }
+// What comes before the header. A header that itself begins with a byte-order mark came after a
+// blank line, without which a reader would take that mark for the file's.
+fn Sheet.opening(self) -> Str {
+  if @has_byte_order_mark { return byte_order_mark }
+  if @is_plain or @quoted[0][0] or not @header[0].starts_with(byte_order_mark) { "" } else { "\n" }
 }
+
+spec fn Sheet.first_line(self) -> [u8] { @opening() + @line(@header, @quoted[0]) }
 
 spec fn Sheet.lines(self, order: [Int]) -> [u8] {
-  order.flat_map(row => if @rows.get(row) is some(cells) { @line(cells) } else { [] })
+  order.flat_map(row => {
+    if @rows.get(row) is some(cells) { @line(cells, @quoted[row + 1]) } else { [] }
+  })
 }
 
-// Whether a CSV reader finds in this text the header and then these rows, and nothing else. A
-// plain table has to be just their lines.
+// Whether this text is the header's line and then these rows' lines. Unless the table is plain, a
+// CSV reader also has to find just their cells in it.
 pub spec fn Sheet.is_reordered_in(self, text: [u8], order: [Int]) -> Bool {
-  if @is_plain { return text == @first_line() + @lines(order) }
-  csv.has_same_cells([@header] + @rows_in(order), cells_in(text, @separator))
+  text == @first_line() + @lines(order)
+    and (@is_plain or csv.has_same_cells([@header] + @rows_in(order), cells_in(text, @separator)))
 }
 
 spec fn Sheet.rows_in(self, order: [Int]) -> [List<Text>] {
@@ -325,29 +351,41 @@ spec fn Sheet.rows_in(self, order: [Int]) -> [List<Text>] {
 pub fn Sheet.text_in_order(self, order: [Int]) -> Text {
   // No caller can lose or repeat a row, and each row is written from the cells that were read.
   proved require is_permutation(order, range_list(0, @values.size))
-  claim result == @first_line() + @lines(order)
-  claim @is_reordered_in(result, order) by { text_reads_back(self, order) }
+  claim @is_reordered_in(result, order)
 
   var text = ""
-  if @has_byte_order_mark { text.add(byte_order_mark) }
-  @add_line(edit text, @header)
+  text.add(@opening())
+  @add_line(edit text, @header, @quoted[0])
   for at, row in order {
     invariant text == @first_line() + @lines(order[..at])
 
-    @add_line(edit text, @rows[row])
+    @add_line(edit text, @rows[row], @quoted[row + 1])
   }
 
+  if not @is_plain { @check_reads_back(text, order) }
   text
 }
 
-fn Sheet.add_line(self, edit text: Text, cells: [Text]) {
-  claim text == old text + @line(cells)
+fn Sheet.add_line(self, edit text: Text, cells: [Text], quoted: [Bool]) {
+  claim text == old text + @line(cells, quoted)
 
   if @is_plain {
     text.add(cells.join("\t"))
-    text.add("\n")
   } else {
-    csv.add_exact_row(edit text, cells, @separator, line_ending: :lf)
+    quoting.add_row(edit text, cells, quoted, @separator)
+  }
+
+  text.add("\n")
+}
+
+// The csv library only proves this of the rows that it writes itself.
+fn Sheet.check_reads_back(self, text: Str, order: [Int]) {
+  claim csv.has_same_cells([@header] + @rows_in(order), cells_in(text, @separator))
+
+  table = csv.rows(text, @separator) catch _ { panic("a saved table is valid CSV") }
+  if table.size != order.size + 1 or table[0] != @header { panic("a saved table reads back") }
+  for at, row in order {
+    if table[at + 1] != @rows[row] { panic("a saved row reads back") }
   }
 }
 

@@ -21,7 +21,7 @@ test swapped {
   "gene,a\n007,1.50\nx, 1E3\n"           => "gene,a\nx, 1E3\n007,1.50\n"
   "gene\ta\nkinase, putative\t1\nx\t2"   => "gene\ta\nx\t2\nkinase, putative\t1\n"
   "gene;a\r\nx;1\r\n\r\ny;2\r\n"         => "gene;a\ny;2\nx;1\n"
-  "g,a\n\"a,\"\"b\"\"\nc\",1\n\"d\",2\n" => "g,a\nd,2\n\"a,\"\"b\"\"\nc\",1\n"
+  "g,a\n\"a,\"\"b\"\"\nc\",1\n\"d\",2\n" => "g,a\n\"d\",2\n\"a,\"\"b\"\"\nc\",1\n"
   "\u{feff}gene,a\nTNF-α,1\n=x,2\n"      => "\u{feff}gene,a\n=x,2\nTNF-α,1\n"
   ",a,a\nx,1,2\nx,3,4\n"                 => ",a,a\nx,3,4\nx,1,2\n"
 }
@@ -42,7 +42,7 @@ test complaint {
 
 test "a header of one cell may be short, even if it's empty" {
   expect swapped("l\n\t2") == "l\n\t2\n"
-  expect swapped("\"level\"\r\n\"a\"\t1\r\n\"b\"\t2\r\n") == "level\nb\t2\na\t1\n"
+  expect swapped("\"level\"\r\n\"a\"\t1\r\n\"b\"\t2\r\n") == "\"level\"\n\"b\"\t2\n\"a\"\t1\n"
   expect swapped("\"\"\na\t1\nb\t2\n") == "\"\"\nb\t2\na\t1\n"
 }
 
@@ -75,7 +75,7 @@ test "one stray quote makes every quote an ordinary character" {
 
 test "with tabs, quotes that all follow CSV's rules are still quoting" {
   label = "\"two\nlines\tand \"\"quotes\"\"\""
-  expect swapped("gene\tlevel\n{label}\t\"7\"\nx\t2\n") == "gene\tlevel\nx\t2\n{label}\t7\n"
+  expect swapped("gene\tlevel\n{label}\t\"7\"\nx\t2\n") == "gene\tlevel\nx\t2\n{label}\t\"7\"\n"
 
   // This is the limit that README.md gives.
   expect Sheet.parse("gene\tlevel\n\"open\t1\nB\"\t2\n").rows == [["open\t1\nB", "2"]]
@@ -101,9 +101,9 @@ test "a lone CR is refused, whether or not the table is plain" {
 test "a CSV file that's padded with tabs keeps its own separator" {
   mark = each(",", ";", "|")
   expect swapped("gene{mark}a\n\"x\ty\"{mark}1\nz{mark}\t2\n")
-    == "gene{mark}a\nz{mark}\t2\nx\ty{mark}1\n"
+    == "gene{mark}a\nz{mark}\t2\n\"x\ty\"{mark}1\n"
   expect swapped("\"g\"{mark}\ta\n\"x\"{mark}\t1\ny{mark}\t2\n")
-    == "g{mark}\ta\ny{mark}\t2\nx{mark}\t1\n"
+    == "\"g\"{mark}\ta\ny{mark}\t2\n\"x\"{mark}\t1\n"
   expect Sheet.parse("gene{mark}a{mark}b\nx{mark}1{mark}\t2\n").values == [[1.0, 2.0]]
   expect complaint("gene{mark}a{mark}b\nx{mark}NA{mark}\t2\n").starts_with("line 2, column 2:")
 }
@@ -310,6 +310,12 @@ test "each cell is saved just as it was written, and the saved table is read ali
   expect Sheet.parse(swapped(text)).values == Sheet.parse(text).values.reversed()
 }
 
+test "a header's own byte-order mark needs no quotes to be told from the file's" {
+  opening = each("\n", "\u{feff}")
+  expect swapped("{opening}\u{feff}gene,a\nx,1\ny,2\n") == "{opening}\u{feff}gene,a\ny,2\nx,1\n"
+  expect swapped("\n\"\u{feff}gene\",a\nx,1\n") == "\"\u{feff}gene\",a\nx,1\n"
+}
+
 test "any label survives being written and read" (first: Text, second: Text) {
   var text = "gene,a\n"
   csv.add_exact_row(edit text, [first, "1"], ',')
@@ -348,7 +354,7 @@ fn halved(text: Str) -> Text {
 test halved {
   "gene,a,b\n007,1.50, 4\n\"x,y\",-1E3,0\n"  => "gene,a,b\n\"x,y\",-500,0\n007,0.75,2\n"
   "\u{feff}gene;a\r\nTNF-α;1\r\n;2\r\n"      => "\u{feff}gene;a\n;1\nTNF-α;0.5\n"
-  "\"a\"\t\"b\"\n\"x\"\t2\t4\n\"y\"\t6\t8\n" => "a\tb\ny\t3\t4\nx\t1\t2\n"
+  "\"a\"\t\"b\"\n\"x\"\t2\t4\n\"y\"\t6\t8\n" => "\"a\"\t\"b\"\n\"y\"\t3\t4\n\"x\"\t1\t2\n"
   "\"a\"\n\"x\"\t2\nsubunit B\"\t4\n"        => "\"a\"\nsubunit B\"\t2\n\"x\"\t1\n"
 }
 
