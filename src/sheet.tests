@@ -156,6 +156,17 @@ test "an ambiguous table is refused" {
     == "line 2, column 2: expected a number, but found \"7157,1\""
 }
 
+test "a last column of names isn't clustered in place of the measurements" {
+  text = "gene,t0,t1,symbol|id\na,1,2,TP53|7157\nb,50,60,MYC|4609\nc,1,3,EGFR|1956\n"
+  expect complaint(text.replace(",", each(",", "\t"))).contains("line 2, column 4: expected")
+}
+
+test "the digits after a decimal comma aren't clustered in place of the measurements" {
+  value = each("1 234,5", "1\u{202f}234,5", "1'234,5", "\u{2212}1,5")
+  text = "gene;t0;t1, mean\na;1;{value}\nb;900;20 000,1\nc;2;1 235,9\n"
+  expect complaint(text.replace(";", each(";", "\t"))).contains("line 2, column 3: expected")
+}
+
 test "a decimal comma isn't taken for the separator" {
   expect complaint("gene|level, mean\na|1,9\nb|2,1\nc|9,5\n")
     == "line 2, column 2: expected a number, but found \"1,9\""
