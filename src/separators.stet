@@ -90,3 +90,28 @@ fn has_thousands_commas(text: Str) -> Bool {
     and rest.split(',').all(group => group.size == 3)
     and is_number(text.replace(",", ""))
 }
+
+spec fn count_outside_quotes(cells: [Text], quoted: [Bool], mark: u8) -> Int {
+  range_list(0, cells.size).sum(at => {
+    if quoted.get(at) == false { cells[at].bytes.count(byte => byte == mark) } else { 0 }
+  })
+}
+
+// Whether the header and every label hold this mark, outside quotes, at least as many times as
+// there are columns of measurements.
+spec fn names_hold(table: [List<Text>], quoted: [List<Bool>], mark: u8) -> Bool {
+  table.size > 0
+    and quoted.size == table.size
+    and count_outside_quotes(table[0], quoted[0], mark) >= table[0].size - 1
+    and every at in 1..table.size {
+      quoted[at].first() == false
+        and table[at].first() is some(label)
+        and label.bytes.count(byte => byte == mark) >= table[0].size - 1
+    }
+}
+
+// Whether what looks like a label may really be a whole row, with another separator.
+pub spec fn is_ambiguous(table: [List<Text>], quoted: [List<Bool>], separator: u8) -> Bool {
+  separator != '\t'
+    and any mark in "\t;|,".bytes { mark != separator and names_hold(table, quoted, mark) }
+}

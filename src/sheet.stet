@@ -161,6 +161,9 @@ pub fn Sheet.parse(text: Str, method: Method = Method {}) -> Sheet {
   }
 
   claim if succeeds { result.suits(method) }
+  claim if succeeds {
+    not separators.is_ambiguous([result.header] + result.rows, result.quoted, result.separator)
+  }
 
   raw = RawTable.split(text, separators.choose(text))
 

@@ -212,6 +212,18 @@ test "a number with commas is refused whole, whatever the names hold" (seed: u32
     == "line 2, column 2: expected a number, but found \"{table[1][1]}\""
 }
 
+test "a bad last column is named, whatever separator and number it ends in" (seed: u32) {
+  separator: csv.Separator = each(',', ';', '|', '\t')
+  mark = each(",", ";", "|")
+  var table = marked_table(" ", ["0", "250", "-1.5", "2e-3"], seed)
+  table[0].push("symbol{mark}id")
+  for at, edit row in table[1..] { row.push("{row[0]}{mark}{at}") }
+
+  last = table[1][table[1].size - 1]
+  expect complaint(written(table, separator))
+    .contains("line 2, column {table[1].size}: expected a number, but found \"{last}\"")
+}
+
 fn written_with_short_header(take table: List<List<Text>>, separator: csv.Separator) -> Text {
   table[0].remove(0)
   written(table, separator)
