@@ -16,6 +16,7 @@ None.
 10. Each row of the compared file is worked out from the same row of the saved table. The heights and both scores are those of the compared numbers.
 11. With `--scale`, every row that isn't flat gets z-scores with mean 0 and standard deviation 1, to within 1e-9, however large, small or close together its values are.
 12. In a table saved with `--top`, the row that I named is the first under the header.
+13. No table is accepted with semicolons, bars or commas if its header and every label hold another of the four separators, outside quotes, at least as many times as it has columns of measurements.
 
 ## Other rules
 - The difference between two rows is the Euclidean distance between their compared values, both for clustering and for the scores. Those are the values as given, or log2(x + 1) with `--log2`, and then each row's z-scores with `--scale`.
@@ -37,7 +38,8 @@ None.
 - Labels may repeat or be empty. Every row needs as many cells as the header, or one more under R's header. The first mistake in the file is the one that's reported.
 - The separator is the first of tab, semicolon, bar and comma with which at least half of the rows have the right width and end in a number. It's kept, and so is a byte-order mark.
 - A table with R's header, or a plain one, gives way to a semicolon, bar or comma with which every row is as wide as the header and ends in a number. So `gene,level` over `a,→1`, with → for a tab, is a CSV file, and so is `level, mean` over `a→1,5`.
-- A number with commas, such as 1,5 or 1,234.5, counts in choosing the separator, and is then refused. So an ambiguous table, such as `symbol|id,level` over `TP53|7157,1`, is refused, since that could be a decimal comma. Tabs or quoted labels settle it.
+- A number with commas, such as 1,5 or 1,234.5, counts in choosing the separator, and is then refused. So `symbol|id,level` over `TP53|7157,1` is refused, since that could be a decimal comma. Tabs or quoted labels settle it.
+- Rule 13's message is only for a table that would otherwise be accepted, with the options given. One with a mistake of its own is refused for that mistake. The header's separators are counted over all of its unquoted cells.
 - Cells keep their exact text, even one that a spreadsheet would take for a formula. Lines end in LF, and blank lines are dropped. A line of spaces or tabs isn't blank.
 - One blank line is kept if the header came after it and begins with a byte-order mark, outside quotes, in a table that isn't plain. A reader would otherwise take that mark for the file's.
 - A CR with no LF after it is refused, unless it's inside CSV's quotes. So a plain table can't hold one.

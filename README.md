@@ -57,6 +57,22 @@ LABEL has to equal a row's whole label as it's read, without CSV's quotes. Case 
 
 **Some rows can't be first.** The new score is never allowed to be greater than the old one, and for some rows even the best order that begins with them scores higher. With the levels 0, 1, 8 and 10, starting with 8 scores 12 against the old order's 10. The command then gives both scores, exits with 1 and saves nothing. It only finds that out after the clustering. It's likeliest in a small table, or one whose old order was already nearly the best.
 
+## The separator
+
+Cells may be separated by tabs, semicolons, bars or commas. The command takes the first of those with which at least half of the rows have the right width and end in a number.
+
+**An ambiguous table is refused.** A table that would be accepted with semicolons, bars or commas is *ambiguous* if its header and every one of its labels hold another of the four separators, outside quotes, at least as many times as the table has columns of measurements. Split at its bars, `gene,t0,t1,symbol|id` over `a,1,2,TP53|7157` would have its gene numbers clustered, so it gets this instead:
+
+    the cells could be separated by bars or by commas, and tabs or quoted labels settle it. With commas, line 2, column 4: expected a number, but found "TP53|7157"
+
+If several other separators qualify, the message takes the first of tab, semicolon, bar and comma. A good table can be ambiguous too, such as `db|accession|name,level` over `sp|P04637|P53_HUMAN,1.5`, so save it with tabs or quote its labels. `symbol|id,t0,t1` over `TP53|7157,1,2` is accepted, since it has two columns of measurements and only one bar.
+
+**What can still be misread.** A table with a mistake can still be split in the wrong place, with no warning, if a wrong separator leaves numbers after every label and the rule above doesn't apply:
+
+- The header or one row lacks your separator. `level, mean` over `a;1 234,5` is split at its commas, so the value is taken to be 5.
+- The wrong separator makes more columns than yours does. `gene,symbol|id|version` over `a,TP53|7157|2` is split at its bars.
+- The wrong separator is the tab, as when every line of a CSV file ends in a tab and a number.
+
 ## Tables with tabs
 
 **R's header.** R's `write.table` puts no cell above the labels. A table with tabs is read that way if more than half of its rows have exactly one cell more than the header. Every row then needs that width. The saved header is one cell short too. With any other separator a short header is refused, since `a,1,5` may hold a decimal comma.
@@ -71,7 +87,7 @@ There's one limit: stray quotes that happen to pair up by CSV's rules are read a
 
 The proofs are about runs that finish, and have these gaps:
 
-- **The separator.** The rules below are about your table as split at the separator that the command chose. Apart from the rule on tabs, that choice is only tested, and a wrong one may give no warning. `gene;level, mean` over `a;1 234,5` is split at its commas, so the value is taken to be 5.
+- **The separator.** The rules below are about your table as split at the separator that the command chose. Apart from the rules on tabs and on ambiguous tables, that choice is only tested, and a wrong one may give no warning, as described above.
 - **The arithmetic.** That a logarithm, a z-score, a distance or a score's sum comes out right is only tested.
 - **The text.** The scores and the coordinates are proved as numbers. Writing them as text, and putting the files on the disk, are only tested.
 - **Python.** Nothing is proved about what the old module does.
@@ -79,7 +95,8 @@ The proofs are about runs that finish, and have these gaps:
 Within those limits:
 
 - **Your rows are kept.** With any options, the saved table has your header and then each of your rows exactly once, with every cell's text unchanged. A plain table keeps each line's text, quotes and all. In any other, each cell is written with the quotes that it was found to have. Finding them, and that a CSV reader gets the same cells back, are checked on every run.
-- **Good tables are accepted.** A good table has a header and at least one row, all of one width, and each row has a label and then numbers from -1e100 to 1e100. The options add just two refusals of such a table: a negative value with `--log2`, and a single column of measurements with `--scale`.
+- **No ambiguous table is accepted.**
+- **Good tables are accepted,** unless they're ambiguous. A good table has a header and at least one row, all of one width, and each row has a label and then numbers from -1e100 to 1e100. The options add just two refusals of such a table: a negative value with `--log2`, and a single column of measurements with `--scale`.
 - **Tabs.** A good table with tabs is always split at its tabs. So is one with R's header, or a plain one with no lone CR, unless it also reads as CSV: that is, a comma, a semicolon or a bar makes every row as wide as the header and end in a number. Such a file is never read as R's or as plain. A table is only plain if it's split at tabs and breaks CSV's rules.
 - **The compared numbers** are the ones that are clustered and scored. With neither `--log2` nor `--scale`, they're each row's own. Otherwise they're in the compared file, which has the saved table's header, labels, order and form, and no quotes but theirs. Each of its rows is worked out from the same row of the saved table, by your options, with the logarithm first. With `--scale`, a row whose values are all equal after any logarithm gets z-scores of exactly 0, and no other row is flat.
 - **The tree** is the one that Python gave for the compared numbers, with some branches flipped. Each cluster keeps its rows and its height, and its rows are side by side. With `--scale`, Python is also given the unscaled values to average.
@@ -111,7 +128,7 @@ Within those limits:
 - That rounding hides no better order, in tables without a huge outlier. The result is compared with every flip on up to 9 rows, with a plain search on 40, with a known best order on 100, and with turning over each single cluster on 2,000.
 - That rounding hides no better order with `--top` either, and that the last row of the old order, or of the one without `--top`, is never refused for its score. The result is compared with every flip on up to 9 rows and with a plain search on 40, and a script checks the files on 2,000.
 - `--top`'s messages, and that a bad label is refused after a mistake in the table but before the clustering.
-- Choosing any separator but the tab, that a number such as 1,5 isn't cut in two, and the messages for a bad table.
+- Choosing any separator but the tab, that a number such as 1,5 isn't cut in two, and the messages for a bad or ambiguous table, including which separator they name.
 - That a saved table with a quoted label is accepted again, with the same numbers.
 - That a table with R's header, or a plain one, gets the same order, tree and scores as an ordinary one. A script compares them on 2,000 rows.
 - Writing the coordinates and the scores as text. A script checks all three files against the old module on 2,000 rows.

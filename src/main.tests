@@ -307,6 +307,22 @@ test "a bad table is refused, with the place of its mistake" with scenarios {
   })
 }
 
+test "an ambiguous table is refused, and nothing is saved" with scenarios {
+  with_table("gene,t0,t1,symbol|id\na,1,2,TP53|7157\nb,50,60,MYC|4609\nc,1,3,EGFR|1956\n", () => {
+    expect run_command("genes.csv out") == refusal(
+      "genes.csv: the cells could be separated by bars or by commas, and tabs or quoted labels "
+        + "settle it. With commas, line 2, column 4: expected a number, but found \"TP53|7157\""
+    )
+    expect read_file("out/table.csv") is none
+  })
+}
+
+test "a label's separator is no rival if there are more columns of measurements" with scenarios {
+  with_table("symbol|id,t0,t1\nTP53|7157,1,2\nMYC|4609,50,60\nEGFR|1956,1,3\n", () => {
+    expect run_command("genes.csv out") == summary("Rows: 3", "76.166482", "76.166482")
+  })
+}
+
 test "a failure in Python is reported, and nothing is saved" with scenarios {
   with_table(genes, () => {
     OldModule.cluster_and_order.answer_next(:failed(glue.LibraryError { message: "no memory" }))

@@ -3,6 +3,16 @@
 import csv
 import ./raw_table { RawTable }
 
+// The comma comes last, since in a row such as a;1,5 it may be part of a number.
+const in_order: [csv.Separator; 4] = ['\t', ';', '|', ',']
+
+pub table plural(separator: csv.Separator) -> Str {
+  '\t' => "tabs"
+  ';'  => "semicolons"
+  '|'  => "bars"
+  else => "commas"
+}
+
 // A header and at least one row. Each row has this many cells, and ends in a number.
 pub spec fn ends_in_numbers_at(table: [List<Text>], width: Int) -> Bool {
   table.size >= 2 and width >= 2 and every row in table[1..] {
@@ -26,11 +36,9 @@ pub fn choose(text: Str) -> csv.Separator {
 
   tabbed = RawTable.split(text, '\t')
   if fits(tabbed) and (tabbed.is_ordinary() or not is_csv(text)) { return '\t' }
-  if fits(RawTable.split(text, ';')) { return ';' }
-  if fits(RawTable.split(text, '|')) { return '|' }
-
-  // The comma comes last, since in a row such as a;1,5 it may be part of a number.
-  if fits(RawTable.split(text, ',')) { return ',' }
+  for separator in in_order[1..] {
+    if fits(RawTable.split(text, separator)) { return separator }
+  }
 
   // The table will be refused, so this only decides which mistake is reported. The library's guess
   // only knows ordinary tables.
@@ -114,4 +122,42 @@ spec fn names_hold(table: [List<Text>], quoted: [List<Bool>], mark: u8) -> Bool 
 pub spec fn is_ambiguous(table: [List<Text>], quoted: [List<Bool>], separator: u8) -> Bool {
   separator != '\t'
     and any mark in "\t;|,".bytes { mark != separator and names_hold(table, quoted, mark) }
+}
+
+// The first other separator that the table may really have. Its rows are all as wide as its header,
+// unless it has tabs.
+pub fn rival(
+  table: [List<Text>],
+  quoted: [List<Bool>],
+  separator: csv.Separator,
+) -> csv.Separator? {
+  proved require table.size > 0 and quoted.size == table.size
+  proved require every at, cells in table { cells.size > 0 and quoted[at].size == cells.size }
+  claim (result is not none) == is_ambiguous(table, quoted, separator)
+
+  if separator == '\t' { return none }
+  for other in in_order {
+    if other != separator and could_be_split_at(table, quoted, other) { return other }
+  }
+
+  none
+}
+
+fn could_be_split_at(table: [List<Text>], quoted: [List<Bool>], other: csv.Separator) -> Bool {
+  proved require table.size > 0 and quoted.size == table.size
+  proved require every at, cells in table { cells.size > 0 and quoted[at].size == cells.size }
+  claim result == names_hold(table, quoted, other)
+
+  columns = table[0].size - 1
+  var in_header = 0
+  for at, cell in table[0] {
+    if not quoted[0][at] { in_header += cell.bytes.count(byte => byte == other) }
+  }
+
+  if in_header < columns { return false }
+  for at in 1..table.size {
+    if quoted[at][0] or table[at][0].bytes.count(byte => byte == other) < columns { return false }
+  }
+
+  true
 }

@@ -3,7 +3,7 @@ import csv
 import ./method { Method }
 import ./quoting { spelled_row, spells }
 import ./raw_table { RawTable, are_lines_of, cells_in, has_no_lone_cr, lines_in }
-import ./separators
+import ./separators { is_ambiguous, plural }
 
 const byte_order_mark = "\u{feff}"
 
@@ -48,6 +48,7 @@ pub type Problem =
   | not_a_number(Cell)
   | too_large(Cell)
   | negative(Cell)
+  | ambiguous(chosen: csv.Separator, other: csv.Separator, mistake_with_other: Problem)
 
 pub data Cell { line: Size, column: Size, text: Text }
 
@@ -66,6 +67,9 @@ Problem is Shown {
       :not_a_number(cell) => "{cell.place()}: expected a number, but found \"{cell.text}\""
       :too_large(cell) => "{cell.place()}: {cell.text} isn't between -1e100 and 1e100"
       :negative(cell) => "{cell.place()}: {cell.text} is negative, which --log2 doesn't allow"
+      :ambiguous(chosen, other, mistake) =>
+        "the cells could be separated by {plural(chosen)} or by {plural(other)}, "
+          + "and tabs or quoted labels settle it. With {plural(other)}, {mistake.text()}"
     }
   }
 }
@@ -143,8 +147,12 @@ pub fn Sheet.parse(text: Str, method: Method = Method {}) -> Sheet {
     }
   }
 
+  // Any other good table is accepted, unless it's ambiguous.
   claim if csv.rows(text, separators.choose(text)) returns table and is_heat_map(table, method) {
-    succeeds
+    succeeds or any flags: List<List<Bool>> {
+      spells(csv.without_bom(text, true), table, flags, separators.choose(text))
+        and is_ambiguous(table, flags, separators.choose(text))
+    }
   }
 
   // A CSV file is never taken for R's table or a plain one because of the tabs in its cells.
@@ -162,7 +170,7 @@ pub fn Sheet.parse(text: Str, method: Method = Method {}) -> Sheet {
 
   claim if succeeds { result.suits(method) }
   claim if succeeds {
-    not separators.is_ambiguous([result.header] + result.rows, result.quoted, result.separator)
+    not is_ambiguous([result.header] + result.rows, result.quoted, result.separator)
   }
 
   raw = RawTable.split(text, separators.choose(text))
@@ -185,8 +193,17 @@ pub fn Sheet.parse(text: Str, method: Method = Method {}) -> Sheet {
     quoting.find(text.trim_prefix(byte_order_mark), rows, separator)
   }
 
+  if separators.rival(rows, quoted, separator) is some(other) {
+    fail Problem.ambiguous(separator, other, mistake_with(other, text, method))
+  }
+
   header = rows.remove(0)
   Sheet { separator, is_plain, has_byte_order_mark, header, rows, quoted, values }
+}
+
+fn mistake_with(rival: csv.Separator, text: Str, method: Method) -> Problem {
+  _ = values_in(RawTable.split(text, rival), method) catch problem { return problem }
+  panic("a rival leaves the chosen separator in a cell that should be a number")
 }
 
 // Reads the numbers in each row, or fails with the mistake that comes first in the file.

@@ -138,12 +138,45 @@ test "minus zero isn't negative" {
     == [[0.0, 0.0, 0.0]]
 }
 
-test "a name may hold more of another separator than its line has of the real one" {
-  text = each(
-    "gene\tliver, 0 h, rep 1\nkinase, putative\t1.5\n",
-    "db|accession|name,level\nsp|P04637|P53_HUMAN,1.5\n",
+test "with tabs, a name may hold more of another separator than its line has of tabs" {
+  expect Sheet.parse("gene\tliver, 0 h, rep 1\nkinase, putative\t1.5\n").values == [[1.5]]
+}
+
+test "a table whose names all hold another separator is refused, with that one's mistake" {
+  expect complaint("db|accession|name,level\nsp|P04637|P53_HUMAN,1.5\nsp|P01106|MYC_HUMAN,4\n")
+    == "the cells could be separated by commas or by bars, and tabs or quoted labels settle it. "
+      + "With bars, line 2, column 2: expected a number, but found \"P04637\""
+  expect complaint("gene,t0,symbol|id\na,-1,TP53|7157\n", Method { log2: true })
+    .ends_with("With commas, line 2, column 2: -1 is negative, which --log2 doesn't allow")
+}
+
+test "of several other separators, the first of tab, semicolon, bar and comma is named" {
+  (marks, separator, named) = each(
+    ("|;\t", ",", "commas or by tabs"),
+    ("|;", ",", "commas or by semicolons"),
+    (",|", ";", "semicolons or by bars"),
+    (",", "|", "bars or by commas"),
   )
-  expect Sheet.parse(text).values == [[1.5]]
+  expect complaint("g{marks}h{separator}a\nx{marks}y{separator}1.5\n").contains(named)
+}
+
+test "another separator has to be in the header and every label, unquoted, once for each column" {
+  expect complaint("g|h,a|b,c\nx|y|z,1.5,2\nu|v|w,3.5,4\n").contains("commas or by bars")
+  text = each(
+    "g|h,a,c\nx|y|z,1.5,2\nu|v|w,3.5,4\n",
+    "g|h,\"a|b\",c\nx|y|z,1.5,2\nu|v|w,3.5,4\n",
+    "g|h,a|b,c\nx|y|z,1.5,2\nu|v,3.5,4\n",
+    "g|h,a|b,c\nx|y|z,1.5,2\n\"u|v|w\",3.5,4\n",
+    "g|h,a|b,c\nx|y;z,1.5,2\nu|v;w,3.5,4\n",
+    "g|h\ta|b\tc\nx|y|z\t1.5\t2\nu|v|w\t3.5\t4\n",
+    "symbol|id,t0,t1\nTP53|7157,1.5,2\nMYC|4609,3.5,4\n",
+  )
+  expect Sheet.parse(text).values == [[1.5, 2.0], [3.5, 4.0]]
+}
+
+test "a table with a mistake of its own is refused for that, even if it's ambiguous too" {
+  expect complaint("g|h,a\nx|y,1.5\nu|v,NA\n")
+    == "line 3, column 2: expected a number, but found \"NA\""
 }
 
 test "the first line is the header, even if it holds numbers" {
@@ -199,9 +232,21 @@ fn written(table: [List<Text>], separator: csv.Separator) -> Text {
   text
 }
 
-test "a table is split at its own separator, whatever its names hold" (seed: u32) {
-  table = marked_table(each(",", ";", "|", "\t"), ["0", "250", "-1.5", "2e-3"], seed)
-  sheet = Sheet.parse(written(table, each(',', ';', '|', '\t')))
+test "a table is split at its own separator, whatever its names hold, or is ambiguous" (seed: u32) {
+  mark = each(",", ";", "|", "\t")
+  separator: csv.Separator = each(',', ';', '|', '\t')
+  table = marked_table(mark, ["0", "250", "-1.5", "2e-3"], seed)
+  text = written(table, separator)
+
+  // A name is only quoted if the mark is the separator.
+  names = [table[0].join("")] + table[1..].map(row => row[0])
+  fewest = names.map(name => name.count(mark)).min() else panic("there's a header")
+  if separator != '\t' and mark[0] != separator and fewest >= table[0].size - 1 {
+    expect complaint(text).contains("by {plural(separator)} or by {plural(mark[0])},")
+    return
+  }
+
+  sheet = Sheet.parse(text)
   expect sheet.header == table[0] and sheet.rows == table[1..]
 }
 
