@@ -114,6 +114,13 @@ test "the first mistake in the file is the one that's reported" {
   expect complaint("gene\",a\nx,NA\n") == "line 1: an unquoted cell contains a quote"
 }
 
+test "a good line isn't blamed when no separator suits the table" {
+  start = "protein,liver;0 h,liver;6 h\nP1;P2,1,2\n"
+  expect complaint(start + "P3;P4,3,4\n\"kinase, put") == "line 4: a quote isn't closed"
+  expect complaint(start + "P3;P4,3,NA\nP5;P6,5,NA\n")
+    == "line 3, column 3: expected a number, but found \"NA\""
+}
+
 test "a negative value has no logarithm, and is reported in its turn" {
   log2 = Method { log2: true }
   expect complaint("gene,early,late\na,1,2\nb,3,-0.5\nc,NA,4\n", log2)
