@@ -264,6 +264,29 @@ test "a number with commas is refused whole, whatever the names hold" (seed: u32
     == "line 2, column 2: expected a number, but found \"{table[1][1]}\""
 }
 
+test "after good rows the first bad one is blamed, whatever the names hold" (seed: u32) {
+  separator: csv.Separator = each(',', ';', '|', '\t')
+  mark = each(",", ";", "|", "\t")
+
+  // Such names are quoted, and a stray quote would make the table plain, and so change its rows.
+  if mark == "\t" and separator == '\t' { return }
+  table = marked_table(mark, ["0.5", "-1.5", "2.25e-3"], seed)
+  width = table[0].size
+  bad_row = each(
+    written([List.filled(width, "NA")], separator),
+    written([List.filled(width + 2, "NA")], separator),
+    "\"kinase, put\n",
+    "subunit B\"\n",
+  )
+
+  // They outnumber the good rows, so that no separator suits the table.
+  text = written(table, separator)
+    + bad_row
+    + written([List.filled(width, "NA")], separator).repeat(table.size)
+  line = "line {table.size + 1}"
+  expect complaint(text).starts_with("{line}:") or complaint(text).starts_with("{line},")
+}
+
 test "a bad last column is named, whatever separator and number it ends in" (seed: u32) {
   separator: csv.Separator = each(',', ';', '|', '\t')
   mark = each(",", ";", "|")
