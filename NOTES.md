@@ -37,6 +37,7 @@ None.
 - With `--top` the summary gets a `Top row:` line, just before `Clustering:`. A line break in the label is shown there as `\n` or `\r`, so that it stays one line.
 - Labels may repeat or be empty. Every row needs as many cells as the header, or one more under R's header. The first mistake in the file is the one that's reported.
 - The separator is the first of tab, semicolon, bar and comma with which at least half of the rows have the right width and end in a number. It's kept, and so is a byte-order mark.
+- If no separator does that, the mistake reported is that of the one which reads furthest, by rows and then by columns. A row's width is checked before its cells, and the options make no difference. A tie goes to the tab for a table that looks like R's or a plain one, and otherwise to the csv library's guess.
 - A table with R's header, or a plain one, gives way to a semicolon, bar or comma with which every row is as wide as the header and ends in a number. So `gene,level` over `a,→1`, with → for a tab, is a CSV file, and so is `level, mean` over `a→1,5`.
 - A number with commas, such as 1,5 or 1,234.5, counts in choosing the separator, and is then refused. So `symbol|id,level` over `TP53|7157,1` is refused, since that could be a decimal comma. Tabs or quoted labels settle it.
 - Rule 13's message is only for a table that would otherwise be accepted, with the options given. One with a mistake of its own is refused for that mistake. The header's separators are counted over all of its unquoted cells.

@@ -73,6 +73,12 @@ If several other separators qualify, the message takes the first of tab, semicol
 - The wrong separator makes more columns than yours does. `gene,symbol|id|version` over `a,TP53|7157|2` is split at its bars.
 - The wrong separator is the tab, as when every line of a CSV file ends in a tab and a number.
 
+**Which mistake is reported.** It's the first one with the chosen separator. If no separator suits the table well enough to be chosen, it's the first with whichever one reads furthest into the file. The limit is that this may not be your separator, so a good line can still be blamed, or a bad one for the wrong reason:
+
+- A wrong separator may suit the table, and so be chosen. `symbol|id,a` over `TP53|7157,1` and `MYC|4609,NA` is refused for line 2.
+- A wrong separator may read further. `gene;level, mean` over `a;1,5`, `b;NA` and `c;NA` is refused for line 3's width, since line 2 is good with commas.
+- If the header or the first row is bad, several may read equally far, and the command has to guess.
+
 ## Tables with tabs
 
 **R's header.** R's `write.table` puts no cell above the labels. A table with tabs is read that way if more than half of its rows have exactly one cell more than the header. Every row then needs that width. The saved header is one cell short too. With any other separator a short header is refused, since `a,1,5` may hold a decimal comma.

@@ -40,8 +40,33 @@ pub fn choose(text: Str) -> csv.Separator {
     if fits(RawTable.split(text, separator)) { return separator }
   }
 
-  // The table will be refused, so this only decides which mistake is reported. The library's guess
-  // only knows ordinary tables.
+  // The table will be refused, so this only decides which mistake is reported.
+  var best = likeliest(text, tabbed), furthest = reach(RawTable.split(text, best))
+  for separator in in_order {
+    reached = reach(RawTable.split(text, separator))
+    if reached > furthest { (best, furthest) = (separator, reached) }
+  }
+
+  best
+}
+
+// The row and the column at which a table stops being good. A row's width comes before its cells.
+fn reach(table: RawTable) -> (Int, Int) {
+  width = table.width()
+  if width < 2 { return (0, 0) }
+  for at in 1..table.rows.size {
+    cells = table.rows[at]
+    if cells.size != width { return (at, 0) }
+    for column in 1..width {
+      if not is_number(cells[column].trim()) { return (at, column) }
+    }
+  }
+
+  (table.rows.size, 0)
+}
+
+// Decides between separators that read equally far. The library's guess only knows ordinary tables.
+fn likeliest(text: Str, tabbed: RawTable) -> csv.Separator {
   if not tabbed.is_ordinary() and has_columns(tabbed) { '\t' } else { csv.guess_separator(text) }
 }
 

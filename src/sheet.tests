@@ -121,6 +121,20 @@ test "a good line isn't blamed when no separator suits the table" {
     == "line 3, column 3: expected a number, but found \"NA\""
 }
 
+test "of two mistakes on one line, the one in the later column is reported" {
+  header = "protein,liver;0 h,liver;6 h\n"
+  expect complaint(header + "P1;P2,1,NA\n").starts_with("line 2, column 3:")
+  expect complaint(header + "P1;P2,NA,2\n").starts_with("line 2, column 2:")
+  expect complaint(header + "P1;P2;P3,1,NA\n").starts_with("line 2, column 3:")
+}
+
+test "a wrong separator is blamed if it suits the table, or reads further" {
+  // These are the limits that README.md gives.
+  expect complaint("symbol|id,a\nTP53|7157,1\nMYC|4609,NA\n").starts_with("line 2, column 2:")
+  expect complaint("gene;level, mean\na;1,5\nb;NA\nc;NA\n")
+    == "line 3: the row has 1 cell, but the header has 2"
+}
+
 test "a negative value has no logarithm, and is reported in its turn" {
   log2 = Method { log2: true }
   expect complaint("gene,early,late\na,1,2\nb,3,-0.5\nc,NA,4\n", log2)
@@ -360,11 +374,21 @@ test "a table with tabs and stray quotes has its own numbers, and keeps each lin
     == mark + written_plainly(table, "\t")
 }
 
+// Whether this separator makes the first row as wide as the header, with a number after its label.
+fn reads_past_column_2(text: Str, separator: csv.Separator) -> Bool {
+  [header, row, ..] = RawTable.split(text, separator).rows else return false
+  row.size == header.size and row.size >= 2 and row[1].trim().to_float() is not none
+}
+
 test "among stray quotes, a bad value is named even if every row has one" (seed: u32) {
   var table = table_with_quotes([`"1"`, `"2`, "NA", "1,5"], seed)
   if each(false, true) { table[0].remove(0) }
-  expect complaint(written_plainly(table, "\t", "\n\n"))
-    == "line 3, column 2: expected a number, but found \"{table[1][1]}\""
+  text = written_plainly(table, "\t", "\n\n")
+  if ",;|".bytes.any(mark => reads_past_column_2(text, mark)) {
+    expect Sheet.parse(text) fails _
+  } else {
+    expect complaint(text) == "line 3, column 2: expected a number, but found \"{table[1][1]}\""
+  }
 }
 
 test "with any other separator, stray quotes are refused" (seed: u32) {
