@@ -254,6 +254,18 @@ test "a label that no row has is refused before the clustering" with scenarios {
   })
 }
 
+test "a label that a plain table has in quotes is refused, with the label to give" with scenarios {
+  with_table("\"x\"\n\"TP53\"\t1\n\"subunit B\\\"\"\t4\n", () => {
+    expect run_command("genes.csv out --top TP53") == refusal(
+      "genes.csv: no row has the label \"TP53\". This table's quotes are part of its labels, "
+        + "so give \"TP53\" with its quotes, as in --top '\"TP53\"'"
+    )
+    expect read_file("out/table.tsv") is none
+    expect run_command("genes.csv out --top '\"TP53\"'")
+      == summary("Rows: 2\nTop row: \"TP53\"", "3", "3")
+  })
+}
+
 test "a label that two rows have is refused before the clustering" with scenarios {
   with_table(seven_genes(last: "MYC"), () => {
     expect run_command("genes.csv out --top MYC")
