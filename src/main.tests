@@ -1,5 +1,6 @@
 // These tests run the real main on a simulated machine.
 import glue
+import shlex
 import server/scenarios {
   CommandResult, check_all_or_nothing, check_concurrent, read_file, run_command, write_file,
 }
@@ -263,6 +264,30 @@ test "a label that a plain table has in quotes is refused, with the label to giv
     expect read_file("out/table.tsv") is none
     expect run_command("genes.csv out --top '\"TP53\"'")
       == summary("Rows: 2\nTop row: \"TP53\"", "3", "3")
+  })
+}
+
+test "the --top that a refusal shows is accepted, whatever the label holds" with scenarios {
+  first = each("", "5'UTR", "$a b", `B\"`, "TNF-α")
+  label = first + each("", "-1", "\"", " ")
+  with_table("\"x\"\n\"{label}\"\t1\n5\" to 3\" end\t4\n", () => {
+    refused = run_command(shlex.join(["genes.csv", "out", "--top", label]))
+    (_, shown) = refused.stderr.trim().cut_text(", as in ")
+    expect refused.exit_code == 1 and shown is not none
+    expect run_command("genes.csv out {shown else ""}")
+      == summary("Rows: 2\nTop row: \"{label}\"", "3", "3")
+  })
+}
+
+test "quotes aren't mentioned unless a plain table has the whole label in them" with scenarios {
+  text = each(
+    "\"TP53\"\n\"MYC\"\t1\nB\"\t4\n",
+    "x\n\"TP53\" kinase\t1\n\"TP53\t4\n",
+    "gene\tx\n\"\"\"TP53\"\"\"\t1\n",
+  )
+  with_table(text, () => {
+    expect run_command("genes.csv out --top TP53")
+      == refusal("genes.csv: no row has the label \"TP53\"")
   })
 }
 
