@@ -53,7 +53,7 @@ The clustering, the heights, the flips and both scores use the compared numbers.
 
 **`--top LABEL`** puts that row first, and goes with the other options. Of the ways of flipping the branches that put it there, the command takes the one with the smallest sum, which may swap the root's two branches. If the order without `--top` already begins with that row, it's kept exactly. The saved table, the compared file, the coordinates and the new score all describe the order that begins with your row, and the old score is the same as without `--top`. For your methods section, a line such as `Top row: d` comes just before `Clustering:`.
 
-LABEL has to equal a row's whole label as it's read, without CSV's quotes. Case and spaces count, and the header isn't a row. If no row has that label, or more than one has, it's refused before the clustering. Other labels may repeat.
+LABEL has to equal a row's whole label as it's read, without CSV's quotes. Case and spaces count, and the header isn't a row. If no row has that label, or more than one has, it's refused before the clustering. Other labels may repeat. In a plain table, described below, quotes are part of the labels. If it has your label between two quotes, the refusal says so and shows what to give, such as `--top '"TP53"'`.
 
 **Some rows can't be first.** The new score is never allowed to be greater than the old one, and for some rows even the best order that begins with them scores higher. With the levels 0, 1, 8 and 10, starting with 8 scores 12 against the old order's 10. The command then gives both scores, exits with 1 and saves nothing. It only finds that out after the clustering. It's likeliest in a small table, or one whose old order was already nearly the best.
 

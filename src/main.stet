@@ -6,6 +6,7 @@ import cli
 import error
 import file_trees
 import io
+import shlex
 import system
 import ./comparison { Comparison }
 import ./method { Method }
@@ -48,14 +49,22 @@ fn read_sheet(file: cli.File, method: Method) -> Sheet {
 // The row that --top names, if it was given.
 fn top_row(input: Sheet, options: Options) -> Int? {
   label = (try options.top).text()
-  input.row_labeled(system.raw_name_bytes(label)) catch problem {
-    rows = match problem {
-      :missing => "no row"
-      :repeated => "more than one row"
+  bytes = system.raw_name_bytes(label)
+  input.row_labeled(bytes) catch problem {
+    (rows, advice) = match problem {
+      :missing if input.has_in_plain_quotes(bytes) => ("no row", advice_on_quotes(label))
+      :missing => ("no row", "")
+      :repeated => ("more than one row", "")
     }
 
-    fail Failure { message: "{options.input.text()}: {rows} has the label \"{label}\"" }
+    fail Failure { message: "{options.input.text()}: {rows} has the label \"{label}\"{advice}" }
   }
+}
+
+fn advice_on_quotes(label: Str) -> Text {
+  in_quotes = "\"{label}\""
+  ". This table's quotes are part of its labels, so give {in_quotes} with its quotes, "
+    + "as in --top {shlex.quote(in_quotes)}"
 }
 
 fn order_rows(old_tree: Tree, comparison: Comparison, top: Int?) -> Ordering {

@@ -277,6 +277,12 @@ pub fn Sheet.row_labeled(self, label: [u8]) -> Int {
   row
 }
 
+// Whether the table is plain, and a row's whole label is this one between two quotes.
+pub fn Sheet.has_in_plain_quotes(self, label: [u8]) -> Bool {
+  in_quotes = concat(["\"", label, "\""])
+  @is_plain and @rows.any(cells => cells[0] == in_quotes)
+}
+
 // Whether this differs from the other table in nothing but its numbers, which have no quotes.
 pub spec fn Sheet.has_form_of(self, other: Sheet) -> Bool {
   @separator == other.separator
