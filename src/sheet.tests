@@ -384,11 +384,10 @@ test "among stray quotes, a bad value is named even if every row has one" (seed:
   var table = table_with_quotes([`"1"`, `"2`, "NA", "1,5"], seed)
   if each(false, true) { table[0].remove(0) }
   text = written_plainly(table, "\t", "\n\n")
-  if ",;|".bytes.any(mark => reads_past_column_2(text, mark)) {
-    expect Sheet.parse(text) fails _
-  } else {
-    expect complaint(text) == "line 3, column 2: expected a number, but found \"{table[1][1]}\""
-  }
+  message = complaint(text)
+  expect message != "accepted"
+  if ",;|".bytes.any(mark => reads_past_column_2(text, mark)) { return }
+  expect message == "line 3, column 2: expected a number, but found \"{table[1][1]}\""
 }
 
 test "with any other separator, stray quotes are refused" (seed: u32) {

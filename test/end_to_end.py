@@ -179,7 +179,7 @@ def check(name, genes, *options, top_row=None):
 
 
 def check_forms(genes, *options):
-    """R's header and stray quotes make no difference to the order, the tree or the scores."""
+    """R's header and quotes, stray or not, make no difference to the order, the tree or the scores."""
 
     def run(corner, label):
         header = "\t".join(corner + [f"{hour} h" for hour in range(COLUMNS)])
@@ -200,6 +200,8 @@ def check_forms(genes, *options):
 
     ordinary = run(["gene"], "subunit {}")
     assert run([], "subunit {}") == ordinary
+    assert run(['"gene"'], '"subunit {}"') == ordinary
+    assert run([], '"subunit ""{}"""') == ordinary
     assert run(["gene"], '"novel" subunit {}"') == ordinary
     assert run([], r'"subunit {}\""') == ordinary
 
