@@ -404,15 +404,27 @@ fn Sheet.add_line(self, edit text: Text, cells: [Text], quoted: [Bool]) {
   text.add("\n")
 }
 
-// The csv library only proves this of the rows that it writes itself.
+// The csv library only proves this of the rows that it writes itself. They're read one at a time,
+// since a second copy of a wide table would take much memory.
 fn Sheet.check_reads_back(self, text: Str, order: [Int]) {
   claim csv.has_same_cells([@header] + @rows_in(order), cells_in(text, @separator))
 
-  table = csv.rows(text, @separator) catch _ { panic("a saved table is valid CSV") }
-  if table.size != order.size + 1 or table[0] != @header { panic("a saved table reads back") }
-  for at, row in order {
-    if table[at + 1] != @rows[row] { panic("a saved row reads back") }
+  spec expected = [@header] + @rows_in(order)
+  spec whole = cells_in(text, @separator)
+  var reader = csv.reader(text, @separator)
+  for at in 0..order.size + 1 {
+    invariant at <= whole.size and csv.has_same_cells(expected[..at], whole[..at])
+    invariant whole[at..] == csv.table_of(reader.remaining(), @separator)
+
+    cells = if at == 0 { @header } else { @rows[order[at - 1]] }
+    if not has_next_row(edit reader) or reader.row != cells { panic("a saved row reads back") }
   }
+
+  if has_next_row(edit reader) { panic("a saved table has no other rows") }
+}
+
+fn has_next_row(edit reader: csv.Reader) -> Bool {
+  reader.next() catch _ { panic("a saved table is valid CSV") }
 }
 
 pub fn Sheet.extension(self) -> Str {
