@@ -101,7 +101,7 @@ The proofs are about runs that finish, and have these gaps:
 Within those limits:
 
 - **Your rows are kept.** With any options, the saved table has your header and then each of your rows exactly once, with every cell's text unchanged. A plain table keeps each line's text, quotes and all. In any other, each cell is written with the quotes that it was found to have. Finding them, and that a CSV reader gets the same cells back, are checked on every run.
-- **No ambiguous table is accepted.**
+- **No ambiguous table is accepted,** by the rule above. Which of its cells are in quotes is checked on every run.
 - **Good tables are accepted,** unless they're ambiguous. A good table has a header and at least one row, all of one width, and each row has a label and then numbers from -1e100 to 1e100. The options add just two refusals of such a table: a negative value with `--log2`, and a single column of measurements with `--scale`.
 - **Tabs.** A good table with tabs is always split at its tabs. So is one with R's header, or a plain one with no lone CR, unless it also reads as CSV: that is, a comma, a semicolon or a bar makes every row as wide as the header and end in a number. Such a file is never read as R's or as plain. A table is only plain if it's split at tabs and breaks CSV's rules.
 - **The compared numbers** are the ones that are clustered and scored. With neither `--log2` nor `--scale`, they're each row's own. Otherwise they're in the compared file, which has the saved table's header, labels, order and form, and no quotes but theirs. Each of its rows is worked out from the same row of the saved table, by your options, with the logarithm first. With `--scale`, a row whose values are all equal after any logarithm gets z-scores of exactly 0, and no other row is flat.

@@ -149,8 +149,7 @@ pub spec fn is_ambiguous(table: [List<Text>], quoted: [List<Bool>], separator: u
     and any mark in "\t;|,".bytes { mark != separator and names_hold(table, quoted, mark) }
 }
 
-// The first other separator that the table may really have. Its rows are all as wide as its header,
-// unless it has tabs.
+// The first other separator that makes this good table ambiguous.
 pub fn rival(
   table: [List<Text>],
   quoted: [List<Bool>],

@@ -169,6 +169,8 @@ pub fn Sheet.parse(text: Str, method: Method = Method {}) -> Sheet {
   }
 
   claim if succeeds { result.suits(method) }
+
+  // No table is accepted that may have been meant for another separator.
   claim if succeeds {
     not is_ambiguous([result.header] + result.rows, result.quoted, result.separator)
   }
@@ -197,10 +199,13 @@ pub fn Sheet.parse(text: Str, method: Method = Method {}) -> Sheet {
     fail Problem.ambiguous(separator, other, mistake_with(other, text, method))
   }
 
+  spec all_rows = rows
   header = rows.remove(0)
+  prove [header] + rows == all_rows
   Sheet { separator, is_plain, has_byte_order_mark, header, rows, quoted, values }
 }
 
+// The first mistake in the table if it's split at this other separator.
 fn mistake_with(rival: csv.Separator, text: Str, method: Method) -> Problem {
   _ = values_in(RawTable.split(text, rival), method) catch problem { return problem }
   panic("a rival leaves the chosen separator in a cell that should be a number")
@@ -351,6 +356,11 @@ spec fn Sheet.line(self, cells: [Text], quoted: [Bool]) -> [u8] {
 // What comes before the header. A header that itself begins with a byte-order mark came after a
 // blank line, without which a reader would take that mark for the file's.
 fn Sheet.opening(self) -> Str {
+  claim (result == byte_order_mark) == @has_byte_order_mark
+  claim @has_byte_order_mark
+    or result == ""
+    or result == "\n" and not @is_plain and @header[0].starts_with(byte_order_mark)
+
   if @has_byte_order_mark { return byte_order_mark }
   if @is_plain or @quoted[0][0] or not @header[0].starts_with(byte_order_mark) { "" } else { "\n" }
 }
