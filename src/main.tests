@@ -10,18 +10,24 @@ import ./tree { Join }
 // The old module orders these by their averages, as a, b, c and d, though it's a that is nearest c.
 const genes = "gene,early,late\nd,16,0\nb,-3,4.0\nc,12,0\na,0,0\n"
 
-const scores = """
-  Rows: 4
-  Clustering: average linkage of Euclidean distances
-  Score: sum of the Euclidean distances between neighboring rows
-  Old score, with branches ordered by average value: 24.524175
-  New score, with optimal leaf ordering: 21
-
-  """
-
 fn with_table(text: Str, scene: fn()) {
   scenarios.run(main, autostart: false, files: [("genes.csv", text.bytes)], scene)
 }
+
+// What's printed: these lines, and then the two scores.
+fn summary(first_lines: Str, old_score: Str, new_score: Str) -> CommandResult {
+  stdout = """
+    {first_lines}
+    Clustering: average linkage of Euclidean distances
+    Score: sum of the Euclidean distances between neighboring rows
+    Old score, with branches ordered by average value: {old_score}
+    New score, with optimal leaf ordering: {new_score}
+
+    """
+  CommandResult { stdout }
+}
+
+fn genes_summary() -> CommandResult { summary("Rows: 4", "24.524175", "21") }
 
 fn refusal(message: Str) -> CommandResult {
   CommandResult { exit_code: 1, stderr: "heatorder: {message}\n" }
@@ -29,8 +35,8 @@ fn refusal(message: Str) -> CommandResult {
 
 test "the table, its tree and both scores are saved" with scenarios {
   with_table(genes, () => {
-    expect run_command("genes.csv out") == CommandResult { stdout: scores }
-    expect read_file("out/scores.txt") == scores
+    expect run_command("genes.csv out") == genes_summary()
+    expect read_file("out/scores.txt") == genes_summary().stdout
     expect read_file("out/table.csv") == "gene,early,late\nb,-3,4.0\na,0,0\nc,12,0\nd,16,0\n"
     expect read_file("out/compared.csv") is none
     expect read_file("out/tree.csv") == """
@@ -52,10 +58,10 @@ test "a table with tabs keeps them" with scenarios {
 
 test "R's header, with no cell above the labels, is read and saved" with scenarios {
   with_table("\"early\"\t\"late\"\n\"d\"\t16\t0\n\"b\"\t-3\t4\n\"c\"\t12\t0\n\"a\"\t0\t0\n", () => {
-    expect run_command("genes.csv out") == CommandResult { stdout: scores }
+    expect run_command("genes.csv out") == genes_summary()
     expect read_file("out/table.tsv")
       == "\"early\"\t\"late\"\n\"b\"\t-3\t4\n\"a\"\t0\t0\n\"c\"\t12\t0\n\"d\"\t16\t0\n"
-    expect run_command("out/table.tsv again") == CommandResult { stdout: scores }
+    expect run_command("out/table.tsv again") == genes_summary()
   })
 }
 
@@ -66,22 +72,9 @@ test "a table with stray quotes is saved as it was written" with scenarios {
   c = "aminoglycoside 3\"-adenylyltransferase\t12\t0"
   a = "\"open\t0\t0"
   with_table("{header}\r\n{d}\r\n{b}\r\n\r\n{c}\r\n{a}\r\n", () => {
-    expect run_command("genes.csv out") == CommandResult { stdout: scores }
+    expect run_command("genes.csv out") == genes_summary()
     expect read_file("out/table.tsv") == "{header}\n{b}\n{a}\n{c}\n{d}\n"
   })
-}
-
-// What's printed: these lines, and then the two scores.
-fn summary(first_lines: Str, old_score: Str, new_score: Str) -> CommandResult {
-  stdout = """
-    {first_lines}
-    Clustering: average linkage of Euclidean distances
-    Score: sum of the Euclidean distances between neighboring rows
-    Old score, with branches ordered by average value: {old_score}
-    New score, with optimal leaf ordering: {new_score}
-
-    """
-  CommandResult { stdout }
 }
 
 test "quotes that settle a table's separator are saved, so it's accepted again" with scenarios {
