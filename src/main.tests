@@ -33,6 +33,12 @@ fn refusal(message: Str) -> CommandResult {
   CommandResult { exit_code: 1, stderr: "heatorder: {message}\n" }
 }
 
+// The text of each of the command's files that's in the folder out.
+fn saved_files() -> List<Text> {
+  names = ["table.csv", "table.tsv", "compared.csv", "compared.tsv", "tree.csv", "scores.txt"]
+  names.filter_map(name => read_file("out/{name}"))
+}
+
 test "the table, its tree and both scores are saved" with scenarios {
   with_table(genes, () => {
     expect run_command("genes.csv out") == genes_summary()
@@ -109,7 +115,7 @@ test "--log2 refuses a negative value, and nothing is saved" with scenarios {
   with_table("gene,early,late\na,1,2\nb,3,-0.5\nc,NA,4\n", () => {
     expect run_command("genes.csv out --log2")
       == refusal("genes.csv: line 3, column 3: -0.5 is negative, which --log2 doesn't allow")
-    expect read_file("out/table.csv") is none
+    expect saved_files().is_empty()
   })
 }
 
@@ -146,6 +152,13 @@ test "with both options the logarithm comes first, whichever is typed first" wit
   })
 }
 
+test "a table's only row may be flat" with scenarios {
+  with_table("gene,t0,t1\nonly,7,7\n", () => {
+    lines = "Rows: 1\nValues: log2(x + 1), then z-scores within each row\nFlat rows: 1"
+    expect run_command("genes.csv out --log2 --scale") == summary(lines, "0", "0")
+  })
+}
+
 test "the old order goes by the averages after any logarithm, but before scaling" with scenarios {
   with_table("gene,a,b,c\neven,20,30,40\npeak,1000,0,0\n", () => {
     expect run_command("genes.csv values --scale").exit_code == 0
@@ -160,7 +173,7 @@ test "--scale refuses a table with one column of measurements" with scenarios {
     expect run_command("genes.csv out --scale") == refusal(
       "genes.csv: --scale needs at least two columns of measurements, but there's only one"
     )
-    expect read_file("out/table.csv") is none
+    expect saved_files().is_empty()
   })
 }
 
@@ -230,8 +243,9 @@ test "whatever follows --top is the label, and it's shown on one line" with scen
 test "--top with nothing after it is a wrong command line, and of two the last counts"
     with scenarios {
   with_table(genes, () => {
-    expect run_command("genes.csv out --top").exit_code == 2
-    expect read_file("out/table.csv") is none
+    refused = run_command("genes.csv out --top")
+    expect refused.exit_code == 2 and refused.stdout == ""
+    expect saved_files().is_empty()
     expect run_command("genes.csv out --top b --top d")
       == summary("Rows: 4\nTop row: d", "24.524175", "21")
   })
@@ -254,7 +268,7 @@ test "a label that a plain table has in quotes is refused, with the label to giv
       "genes.csv: no row has the label \"TP53\". This table's quotes are part of its labels, "
         + "so give \"TP53\" with its quotes, as in --top '\"TP53\"'"
     )
-    expect read_file("out/table.tsv") is none
+    expect saved_files().is_empty()
     expect run_command("genes.csv out --top '\"TP53\"'")
       == summary("Rows: 2\nTop row: \"TP53\"", "3", "3")
   })
@@ -289,7 +303,7 @@ test "a label that two rows have is refused before the clustering" with scenario
     expect run_command("genes.csv out --top MYC")
       == refusal("genes.csv: more than one row has the label \"MYC\"")
     expect OldModule.cluster_and_order never called
-    expect read_file("out/table.csv") is none
+    expect saved_files().is_empty()
   })
 }
 
@@ -308,8 +322,30 @@ test "--top is refused if it would score worse than the old order, however littl
       "can't put \"c\" first: the best order that begins with it scores {best}, "
         + "which is worse than the old order's {limit}"
     )
-    expect read_file("out/table.csv") is none
+    expect saved_files().is_empty()
     expect run_command("genes.csv out --top d").exit_code == 0  // The mirror image ties.
+  })
+}
+
+test "a run refused for its score leaves the folder's name free for the next" with scenarios {
+  with_table("gene,level\na,0\nb,1\nc,8\nd,10\n", () => {
+    expect run_command("genes.csv out --top c").exit_code == 1
+    expect run_command("genes.csv out --top d") == summary("Rows: 4\nTop row: d", "10", "10")
+
+    saved = saved_files()
+    expect run_command("genes.csv out")
+      == refusal("can't make the new folder out: it already exists")
+    expect saved_files() == saved
+  })
+}
+
+test "--top finds a quoted label in a table as a spreadsheet saves it" with scenarios {
+  header = "\u{feff}\"gene\";\"early\";\"late\""
+  first = "\"TNF-α; soluble\";\"16\";0"
+  with_table("{header}\r\n{first}\r\n\r\nb;-3;4.0\r\n\"c\";1.2e1;0\r\na;0;0", () => {
+    expect run_command("genes.csv out --top 'TNF-α; soluble'")
+      == summary("Rows: 4\nTop row: TNF-α; soluble", "24.524175", "21")
+    expect read_file("out/table.csv") == "{header}\n{first}\n\"c\";1.2e1;0\na;0;0\nb;-3;4.0\n"
   })
 }
 
@@ -333,7 +369,21 @@ test "a bad table is refused, with the place of its mistake" with scenarios {
       == refusal("genes.csv: line 2, column 2: expected a number, but found \"NA\"")
     expect run_command("other.csv out") == refusal("other.csv: no such file or folder")
     expect run_command("genes.csv").exit_code == 2
-    expect read_file("out/table.csv") is none
+    expect saved_files().is_empty()
+  })
+}
+
+test "a decimal comma or too large a value is refused, and nothing is saved" with scenarios {
+  (text, mistake) = each(
+    ("gene;level, mean\na;1,5\nb;2,25\n", "line 2, column 2: expected a number, but found \"1,5\""),
+    (
+      "gene|t0|t1\na|1e100|-1e100\nb|3|2e100\n",
+      "line 3, column 3: 2e100 isn't between -1e100 and 1e100",
+    ),
+  )
+  with_table(text, () => {
+    expect run_command("genes.csv out") == refusal("genes.csv: {mistake}")
+    expect saved_files().is_empty()
   })
 }
 
@@ -343,7 +393,7 @@ test "an ambiguous table is refused, and nothing is saved" with scenarios {
       "genes.csv: the cells could be separated by bars or by commas, and tabs or quoted labels "
         + "settle it. With commas, line 2, column 4: expected a number, but found \"TP53|7157\""
     )
-    expect read_file("out/table.csv") is none
+    expect saved_files().is_empty()
   })
 }
 
@@ -357,7 +407,7 @@ test "a failure in Python is reported, and nothing is saved" with scenarios {
   with_table(genes, () => {
     OldModule.cluster_and_order.answer_next(:failed(glue.LibraryError { message: "no memory" }))
     expect run_command("genes.csv out") == refusal("the Python module failed: no memory")
-    expect read_file("out/table.csv") is none
+    expect saved_files().is_empty()
   })
 }
 
@@ -367,7 +417,7 @@ test "a height that can't be drawn is reported, and nothing is saved" with scena
     OldModule.cluster_and_order.answer_next(:ok([Join { upper: 0, lower: 1, height }]))
     expect run_command("genes.csv out")
       == refusal("the Python module's answer isn't a tree of the table's rows, with rising heights")
-    expect read_file("out/table.csv") is none
+    expect saved_files().is_empty()
   })
 }
 
