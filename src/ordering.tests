@@ -1,8 +1,8 @@
 import random
-import ./samples { picked_tree, tree_with }
+import ./samples { drawn_tree, picked_tree, two_pairs }
 
 test "a striped order is improved" {
-  tree = tree_with([(0, 1), (2, 3), (4, 5)]) else panic("that's a tree")
+  tree = two_pairs()
   ordering = improve(tree, [[1.0], [0.0], [9.0], [8.0]])
   expect ordering.tree.order() == [1, 0, 3, 2]
   expect ordering.old_score == 11.0 and ordering.new_score == 9.0
@@ -23,20 +23,20 @@ test "rows that are all equally far apart keep the old order" (picks: List<(u8, 
 }
 
 test "a gain that's small beside the score is still taken" {
-  tree = tree_with([(0, 1), (2, 3), (4, 5)]) else panic("that's a tree")
+  tree = two_pairs()
   ordering = improve(tree, [[1.0], [0.0], [1e14], [1e14 + 1.0]])
   expect ordering.tree.order() == [1, 0, 2, 3]
   expect ordering.old_score == 1e14 + 2.0 and ordering.new_score == 1e14 + 1.0
 }
 
 test "the largest and smallest measurements are ordered like any others" {
-  tree = tree_with([(0, 1), (2, 3), (4, 5)]) else panic("that's a tree")
+  tree = two_pairs()
   unit = each(1e99, 1e-200, 5e-324)
   expect improve(tree, [[unit], [0.0], [9.0 * unit], [8.0 * unit]]).tree.order() == [1, 0, 3, 2]
 }
 
 test "a named row comes first, unless that would score higher than the old order" {
-  tree = tree_with([(0, 1), (2, 3), (4, 5)]) else panic("that's a tree")
+  tree = two_pairs()
   values: List<List<F64>> = [[1.0], [0.0], [8.0], [10.0]]
   expect improve_with_top(tree, values, 1).tree.order() == [1, 0, 2, 3]
   expect improve_with_top(tree, values, 0)
@@ -59,7 +59,7 @@ test "neither a tie nor rounding moves the usual first row's order, or gets an e
   seed: u32,
 ) {
   var rng = random.new(seed)
-  tree = picked_tree(List.filled_by(7, _ => (u8(rng.below(256)), u8(rng.below(256)))))
+  tree = drawn_tree(8, edit rng)
   unit = each(0.1, 1.0)
   var values: List<List<F64>> = List.filled_by(8, _ => [unit * F64(rng.below(4))])
   if each(false, true) { values[rng.below(8)] = [1e16] }

@@ -1,5 +1,5 @@
 import random
-import ./samples { picked_tree, tree_with }
+import ./samples { drawn_tree, picked_tree, two_pairs }
 
 // Up to nine rows, which have 256 orders.
 type Picks = List<(u8, u8)> where it.size <= 8
@@ -45,7 +45,7 @@ fn random_values(count: Int, has_ties: Bool, edit rng: random.Rng) -> List<List<
 fn best_order(tree: Tree, values: [List<F64>]) -> List<Int> { best_tree(tree, values).order() }
 
 test "similar rows from two clusters are brought together" {
-  tree = tree_with([(0, 1), (2, 3), (4, 5)]) else panic("that's a tree")
+  tree = two_pairs()
   expect best_tree(tree, [[1.0], [0.0], [9.0], [8.0]]) == tree.flipped([true, true, false])
   expect best_tree(tree, [[0.0], [1.0], [8.0], [9.0]]) == tree
 }
@@ -62,7 +62,7 @@ test "no flips give a lower score" (picks: Picks, has_ties: Bool, seed: u32) {
 }
 
 test "a row in the lower branch is put first by swapping the root's branches" {
-  tree = tree_with([(0, 1), (2, 3), (4, 5)]) else panic("that's a tree")
+  tree = two_pairs()
   expect best_trees(tree, [[0.0], [1.0], [8.0], [9.0]], 2).1.order() == [2, 3, 1, 0]
 }
 
@@ -86,7 +86,7 @@ test "no flips that put a row first give a lower score" (picks: Picks, has_ties:
 // Points along a line have one best order, which is known without trying the others.
 test "a larger tree that was scrambled is put back in order" (seed: u32) {
   var rng = random.new(seed)
-  tree = picked_tree(List.filled_by(99, _ => (u8(rng.below(256)), u8(rng.below(256)))))
+  tree = drawn_tree(100, edit rng)
   hidden = tree.flipped(List.filled_by(99, at => at < 98 and rng.below(2) == 0)).order()
   var values = List.filled(100, List<F64>())
   for place, row in hidden { values[row] = [F64(place * place)] }
@@ -119,7 +119,7 @@ fn least_by_ends(joins: [Join], values: [List<F64>], node: Int) -> Map<(Int, Int
 // Forty rows are enough for a grid to have several bands.
 test "a larger tree gets the score that a plain search finds" (has_ties: Bool, seed: u32) {
   var rng = random.new(seed)
-  tree = picked_tree(List.filled_by(39, _ => (u8(rng.below(256)), u8(rng.below(256)))))
+  tree = drawn_tree(40, edit rng)
   values = random_values(40, has_ties, edit rng)
   least = least_by_ends(tree.joins, values, tree.root()).values().min_by(total => total)
     else panic("a tree has an order")
@@ -131,7 +131,7 @@ test "with a row put first, a larger tree gets the plain search's score too" (
   seed: u32,
 ) {
   var rng = random.new(seed)
-  tree = picked_tree(List.filled_by(39, _ => (u8(rng.below(256)), u8(rng.below(256)))))
+  tree = drawn_tree(40, edit rng)
   values = random_values(40, has_ties, edit rng)
   top = rng.below(40)
   least = least_by_ends(tree.joins, values, tree.root())

@@ -1,4 +1,4 @@
-import ./samples { picked_tree, tree_with }
+import ./samples { picked_tree, tree_with, two_pairs }
 
 test "the order runs through each upper branch, and then the lower one" {
   expect tree_with([])?.order() == [0]
@@ -49,7 +49,7 @@ test "each node spans its own rows" {
 }
 
 test "a flip swaps two branches, and leaves the order inside each" {
-  tree = tree_with([(0, 1), (2, 3), (4, 5)]) else panic("that's a tree")
+  tree = two_pairs()
   expect tree.flipped([false, false, false]) == tree
   expect tree.flipped([true, false, false]).order() == [1, 0, 2, 3]
   expect tree.flipped([false, false, true]).order() == [2, 3, 0, 1]
