@@ -4,7 +4,7 @@ fn compare(text: Str, method: Method) -> Comparison {
 
 test "with no option, the values are compared as given, and there's no second table" {
   comparison = compare("gene,a,b\nx,3,-1\n", Method {})
-  expect comparison.values() == [[3.0, -1.0]] and comparison.changed is none
+  expect comparison.values() == [[3.0, -1.0]] and comparison.compared is none
 }
 
 test "with logarithms, the input keeps its own values" {

@@ -8,15 +8,15 @@ pub data Method {
 // Whether the values are compared just as they were given.
 pub fn Method.changes_nothing(self) -> Bool { not @log2 and not @scale }
 
-// Whether these levels are the row's values, after any logarithm.
-pub spec fn Method.has_levels(self, row: [F64], levels: [F64]) -> Bool {
-  levels.size == row.size and every at, value in row {
-    identical(levels[at], if @log2 { log2_of_one_plus(value) } else { value })
+// Whether these numbers are the row's values after any logarithm, but before any scaling.
+pub spec fn Method.is_unscaled_form(self, numbers: [F64], row: [F64]) -> Bool {
+  numbers.size == row.size and every at, value in row {
+    identical(numbers[at], if @log2 { log2_of_one_plus(value) } else { value })
   }
 }
 
-pub fn Method.levels(self, row: [F64]) -> List<F64> {
-  claim @has_levels(row, result)
+pub fn Method.unscaled(self, row: [F64]) -> List<F64> {
+  claim @is_unscaled_form(result, row)
 
   if @log2 { row.map(value => log2_of_one_plus(value)) } else { copy row }
 }

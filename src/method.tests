@@ -21,7 +21,7 @@ test "the logarithm doesn't step back where its two formulas meet" {
   expect log2_of_one_plus(1.0.nextafter(0.0)) <= 1.0 <= log2_of_one_plus(1.0.nextafter(2.0))
 }
 
-test "a row's levels are its values, or their logarithms" {
-  expect Method {}.levels([3.0, -1.0]) == [3.0, -1.0]
-  expect Method { log2: true }.levels([3.0, 0.0, 15.0]) == [2.0, 0.0, 4.0]
+test "a row's unscaled values are its own, or their logarithms" {
+  expect Method {}.unscaled([3.0, -1.0]) == [3.0, -1.0]
+  expect Method { log2: true }.unscaled([3.0, 0.0, 15.0]) == [2.0, 0.0, 4.0]
 }

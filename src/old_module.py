@@ -8,5 +8,6 @@ def cluster_and_order(rows, unscaled):
         joins = heatmap_cluster.cluster(rows)
     except MemoryError:  # It comes with no message.
         raise RuntimeError(f"there isn't enough memory for {len(rows):,} rows") from None
-    averaged = rows if unscaled is None else unscaled
-    return [Join(*join) for join in heatmap_cluster.order_by_average(averaged, joins)]
+    if unscaled is None:  # The rows weren't scaled.
+        unscaled = rows
+    return [Join(*join) for join in heatmap_cluster.order_by_average(unscaled, joins)]

@@ -30,9 +30,9 @@ pub fn tree_of(rows: [List<F64>], unscaled: [List<F64>]? = none) -> Tree {
 
   // It's the very tree that Python gave for these rows.
   claim if succeeds {
-    any OldModule.cluster_and_order(asked, averaged) returned answer {
-      identical(asked, rows)
-        and identical(averaged, unscaled)
+    any OldModule.cluster_and_order(sent_rows, sent_unscaled) returned answer {
+      identical(sent_rows, rows)
+        and identical(sent_unscaled, unscaled)
         and answer is :ok(joins)
         and identical(result.joins, joins)
     }

@@ -13,12 +13,12 @@ test "unscaled rows decide which branch is on top, and nothing else" {
   expect tree_of(rows, unscaled).joins.map(join => join.height) == [1.0, 3.0, 8.0]
 }
 
-const odd_levels = [0.0, 5e-324, 1e-300, 0.1, 0.2, 0.30000000000000004, 1e100, -1e100]
+const odd_values = [0.0, 5e-324, 1e-300, 0.1, 0.2, 0.30000000000000004, 1e100, -1e100]
 
 test "the old module's tree is accepted despite ties and extreme values" (picks: List<(u8, u8)>) {
-  var levels: List<List<F64>> = [[0.0, 0.0]]
-  for (a, b) in picks { levels.push([odd_levels[a % 8], odd_levels[b % 8]]) }
-  expect tree_of(levels) succeeds
+  var pairs: List<List<F64>> = [[0.0, 0.0]]
+  for (a, b) in picks { pairs.push([odd_values[a % 8], odd_values[b % 8]]) }
+  expect tree_of(pairs) succeeds
 }
 
 test "an answer that loses or repeats a row is refused" {

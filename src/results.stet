@@ -65,7 +65,7 @@ pub fn save(folder: Path, comparison: Comparison, ordering: Ordering) {
       "tree.csv" => text == drawing.as_csv(ordering.tree)
       "scores.txt" => text == summary(comparison, ordering)
       "compared.csv" | "compared.tsv" =>
-        comparison.changed is some(table) and table.is_reordered_in(text, ordering.tree.order())
+        comparison.compared is some(table) and table.is_reordered_in(text, ordering.tree.order())
       else => comparison.input.is_reordered_in(text, ordering.tree.order())
     }
   }
@@ -87,7 +87,7 @@ pub fn save(folder: Path, comparison: Comparison, ordering: Ordering) {
   order = ordering.tree.order()
   file_trees.save_tree_with(folder, folder_options(), (edit writer) => {
     add_text(edit writer, "table.{input.extension()}", input.text_in_order(order))
-    if comparison.changed is some(table) {
+    if comparison.compared is some(table) {
       add_text(edit writer, "compared.{table.extension()}", table.text_in_order(order))
     }
 

@@ -94,29 +94,29 @@ def number_of(row):
 
 
 def check_compared(folder, given, options, printed):
-    """Returns the numbers that were averaged, and those that were compared."""
+    """Returns the unscaled values, and those that were compared."""
     if not options:
         assert len(os.listdir(folder / "out")) == 3
         return given, given
 
-    levels = given
+    unscaled = given
     if "--log2" in options:
         # A last digit can decide z-scores, so they're checked against these very logarithms.
         run_on(folder / "genes.csv", folder / "logs", "--log2")
-        levels = read_compared(folder / "logs")
-        for row, logs in zip(given, levels, strict=True):
+        unscaled = read_compared(folder / "logs")
+        for row, logs in zip(given, unscaled, strict=True):
             for value, log in zip(row, logs, strict=True):
                 assert math.isclose(log, log2_of_one_plus(value), rel_tol=1e-13), value
 
     compared = read_compared(folder / "out")
     if "--scale" not in options:
-        assert compared == levels
-        return levels, compared
+        assert compared == unscaled
+        return unscaled, compared
 
-    assert f"\nFlat rows: {sum(len(set(row)) == 1 for row in levels)}\n" in printed
-    for row, scores in zip(levels, compared, strict=True):
+    assert f"\nFlat rows: {sum(len(set(row)) == 1 for row in unscaled)}\n" in printed
+    for row, scores in zip(unscaled, compared, strict=True):
         assert math.dist(scores, z_scores(row)) <= (1e-12 if len(set(row)) > 1 else 0), row
-    return levels, compared
+    return unscaled, compared
 
 
 def check(name, genes, *options, top_row=None):
@@ -140,10 +140,10 @@ def check(name, genes, *options, top_row=None):
         assert order[0] == top_row and f"\nTop row: {rows[top_row][0]}\nClustering: " in printed
 
     given = [[float(cell) for cell in gene] for gene in genes]
-    levels, values = check_compared(folder, given, options, printed)
+    unscaled, values = check_compared(folder, given, options, printed)
 
     # Each of the old module's clusters is contiguous, keeps its height and is drawn at its rows.
-    joins = order_by_average(levels, cluster(values))
+    joins = order_by_average(unscaled, cluster(values))
     brackets = read_csv(folder / "out/tree.csv")[1:]
     places = {row: place for place, row in enumerate(order, 1)}
     nodes = [(places[row], places[row], places[row], 0) for row in range(len(rows))]
