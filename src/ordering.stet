@@ -55,7 +55,7 @@ pub fn improve_with_top(old_tree: Tree, values: [List<F64>], top: Int) -> Orderi
   // The usual order is kept if it begins with the row. Otherwise the order scores no higher than
   // the best way of flipping the tree that does.
   spec usual = improve(old_tree, values)
-  spec best = search.best_trees(old_tree, values, top).1
+  spec best = search.best_trees(old_tree, values, top).with_top
   claim search.is_best_with_top(values, old_tree, top, best)
   claim if usual.tree.begins_with(top) {
     succeeds and identical(result.tree, usual.tree)
@@ -72,13 +72,13 @@ pub fn improve_with_top(old_tree: Tree, values: [List<F64>], top: Int) -> Orderi
 
   claim if score(values, best.order()) <= usual.old_score or old_tree.begins_with(top) { succeeds }
 
-  (best_of_all, best_with_top) = search.best_trees(old_tree, values, top)
-  without_top = better_of(old_tree, best_of_all, values)
+  found = search.best_trees(old_tree, values, top)
+  without_top = better_of(old_tree, found.overall, values)
   if without_top.tree.begins_with(top) { return Ordering { ..without_top, top } }
 
   // In a near tie the search's choice may be worse by a hair, which mustn't get a row refused that
   // is at either end of an order that's known to be good enough. The first of equals is taken.
-  candidates = [old_tree, old_tree.mirrored(), without_top.tree.mirrored(), best_with_top].filter(
+  candidates = [old_tree, old_tree.mirrored(), without_top.tree.mirrored(), found.with_top].filter(
     tree => tree.begins_with(top)
   )
   tree = candidates.min_by(each => score(values, each.order()))

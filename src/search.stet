@@ -35,9 +35,9 @@ pub spec fn cost(values: [List<F64>], tree: Tree, flipped: Tree, node: Int) -> F
   at = node - tree.row_count()
   Join { upper, lower, .. } = tree.joins.get(at) else return 0.0
   where_they_meet = if flipped.joins[at].upper == upper {
-    difference.between_rows(values, flipped.bottom_row(upper), flipped.top_row(lower))
+    difference.between_rows(values, flipped.last_row_of(upper), flipped.first_row_of(lower))
   } else {
-    difference.between_rows(values, flipped.top_row(upper), flipped.bottom_row(lower))
+    difference.between_rows(values, flipped.first_row_of(upper), flipped.last_row_of(lower))
   }
 
   cost(values, tree, flipped, upper) + where_they_meet + cost(values, tree, flipped, lower)
@@ -69,25 +69,28 @@ pub fn best_tree(tree: Tree, values: [List<F64>]) -> Tree {
 // Whether `best` is a way of flipping the tree that puts this row first, and no other such way
 // costs less.
 pub spec fn is_best_with_top(values: [List<F64>], tree: Tree, top: Int, best: Tree) -> Bool {
-  best.is_flip_of(tree) and best.top_row(tree.root()) == top and every other: Tree {
-    if other.is_flip_of(tree) and other.top_row(tree.root()) == top {
+  best.is_flip_of(tree) and best.first_row_of(tree.root()) == top and every other: Tree {
+    if other.is_flip_of(tree) and other.first_row_of(tree.root()) == top {
       cost(values, tree, best, tree.root()) <= cost(values, tree, other, tree.root())
     }
   }
 }
 
-// The best tree of all, and the best that begins with this row. One search serves for both.
-pub fn best_trees(tree: Tree, values: [List<F64>], top: Int) -> (Tree, Tree) {
-  require values.size == tree.row_count(), 0 <= top < tree.row_count()
-  claim identical(result.0, best_tree(tree, values))
-  claim is_best_with_top(values, tree, top, result.1) and result.1.has_clusters_of(tree)
+pub data BestTrees { overall: Tree, with_top: Tree }
 
-  if tree.joins.is_empty() { return (tree, tree) }
+// The best tree of all, and the best that begins with this row. One search serves for both.
+pub fn best_trees(tree: Tree, values: [List<F64>], top: Int) -> BestTrees {
+  require values.size == tree.row_count(), 0 <= top < tree.row_count()
+  claim identical(result.overall, best_tree(tree, values))
+  claim is_best_with_top(values, tree, top, result.with_top)
+    and result.with_top.has_clusters_of(tree)
+
+  if tree.joins.is_empty() { return BestTrees { overall: tree, with_top: tree } }
   search = Search.solved(tree, values)
   ends = search.best_ends_from(search.spans[top].start)
   with_top = search.cheapest_with(ends)
   proof traced_is_best_with_top(search, values, search.trace_back(ends), top, with_top)
-  (search.cheapest_with(search.best_ends()), with_top)
+  BestTrees { overall: search.cheapest_with(search.best_ends()), with_top }
 }
 
 fn Search.solved(tree: Tree, values: [List<F64>]) -> Search {

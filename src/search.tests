@@ -63,7 +63,7 @@ test "no flips give a lower score" (picks: Picks, has_ties: Bool, seed: u32) {
 
 test "a row in the lower branch is put first by swapping the root's branches" {
   tree = two_pairs()
-  expect best_trees(tree, [[0.0], [1.0], [8.0], [9.0]], 2).1.order() == [2, 3, 1, 0]
+  expect best_trees(tree, [[0.0], [1.0], [8.0], [9.0]], 2).with_top.order() == [2, 3, 1, 0]
 }
 
 test "no flips that put a row first give a lower score" (picks: Picks, has_ties: Bool, seed: u32) {
@@ -73,8 +73,8 @@ test "no flips that put a row first give a lower score" (picks: Picks, has_ties:
 
   orders = all_orders(tree.joins, tree.root())
   for top in 0..tree.row_count() {
-    (best, with_top) = best_trees(tree, values, top)
-    expect best == best_tree(tree, values)
+    BestTrees { overall, with_top } = best_trees(tree, values, top)
+    expect overall == best_tree(tree, values)
 
     rivals = orders.filter(order => order[0] == top)
     expect rivals.has(with_top.order())
@@ -139,6 +139,6 @@ test "with a row put first, a larger tree gets the plain search's score too" (
       .min_by(total => total)
     else panic("any row can be first")
 
-  order = best_trees(tree, values, top).1.order()
+  order = best_trees(tree, values, top).with_top.order()
   expect order[0] == top and (plain_score(values, order) - least).abs() <= 1e-12
 }

@@ -94,13 +94,13 @@ pub fn Tree.order(self) -> List<Int> {
 }
 
 pub fn Tree.begins_with(self, row: Int) -> Bool {
-  claim result == (@top_row(@root()) == row)
+  claim result == (@first_row_of(@root()) == row)
 
   @order()[0] == row
 }
 
-pub spec fn Tree.top_row(self, node: Int) -> Int { rows_under(@joins, node).first() else 0 }
-pub spec fn Tree.bottom_row(self, node: Int) -> Int { rows_under(@joins, node).last() else 0 }
+pub spec fn Tree.first_row_of(self, node: Int) -> Int { rows_under(@joins, node).first() else 0 }
+pub spec fn Tree.last_row_of(self, node: Int) -> Int { rows_under(@joins, node).last() else 0 }
 
 // How many rows are above this one.
 pub spec fn Tree.place_of(self, row: Int) -> Int {

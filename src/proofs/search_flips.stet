@@ -17,7 +17,7 @@ spec fn Search.has_places_of_rows(self) -> Bool {
 
 // The ends that a node has in a flipped copy of the tree.
 spec fn Search.ends_in(self, flipped: Tree, node: Int) -> Ends {
-  Ends { first: @place(flipped.top_row(node)), last: @place(flipped.bottom_row(node)) }
+  Ends { first: @place(flipped.first_row_of(node)), last: @place(flipped.last_row_of(node)) }
 }
 
 spec fn Search.are_best_ends(self, ends: Ends) -> Bool {
@@ -326,7 +326,7 @@ proof fn traced_is_best_with_top(
   traced_flips_cost_no_more(search, values, ends, best, root)
   best.ends_come_from_branches(root)
   prove every other: Tree {
-    if other.is_flip_of(tree) and other.top_row(root) == top {
+    if other.is_flip_of(tree) and other.first_row_of(root) == top {
       cost(values, tree, best, root) <= cost(values, tree, other, root)
     }
   } by {

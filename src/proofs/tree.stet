@@ -81,11 +81,12 @@ proof fn has_rows(tree: Tree, node: Int) {
 
 pub proof fn Tree.ends_come_from_branches(self, node: Int) {
   require 0 <= node <= @root()
-  claim 0 <= @top_row(node) < @row_count() and 0 <= @bottom_row(node) < @row_count()
+  claim 0 <= @first_row_of(node) < @row_count() and 0 <= @last_row_of(node) < @row_count()
   claim if @joins.get(node - @row_count()) is some(join) {
-    @top_row(node) == @top_row(join.upper) and @bottom_row(node) == @bottom_row(join.lower)
+    @first_row_of(node) == @first_row_of(join.upper)
+      and @last_row_of(node) == @last_row_of(join.lower)
   } else {
-    @top_row(node) == node and @bottom_row(node) == node
+    @first_row_of(node) == node and @last_row_of(node) == node
   }
 
   if @joins.get(node - @row_count()) is some(join) {
