@@ -6,7 +6,6 @@ import cli
 import error
 import file_trees
 import io
-import shlex
 import system
 import ./comparison { Comparison }
 import ./method { Method }
@@ -14,6 +13,7 @@ import ./old_module
 import ./ordering { Ordering }
 import ./results
 import ./sheet { Sheet }
+import ./top_row { is_only_row_labeled }
 import ./tree { Tree }
 
 // Orders a heat map's rows so that similar ones are side by side.
@@ -47,30 +47,17 @@ fn read_sheet(file: cli.File, method: Method) -> Sheet {
 }
 
 // The row that --top names, if it was given.
-fn top_row(input: Sheet, options: Options) -> Int? {
+fn find_top(input: Sheet, options: Options) -> Int? {
   label = (try options.top).text()
-  bytes = system.raw_name_bytes(label)
-  input.row_labeled(bytes) catch problem {
-    (rows, advice) = match problem {
-      :missing if input.has_in_plain_quotes(bytes) => ("no row", advice_on_quotes(label))
-      :missing => ("no row", "")
-      :repeated => ("more than one row", "")
-    }
-
-    fail Failure { message: "{options.input.text()}: {rows} has the label \"{label}\"{advice}" }
+  top_row.find(input, system.raw_name_bytes(label)) catch problem {
+    fail Failure { message: "{options.input.text()}: {top_row.label_refusal(label, problem)}" }
   }
-}
-
-fn advice_on_quotes(label: Str) -> Text {
-  in_quotes = "\"{label}\""
-  ". This table's quotes are part of its labels, so give {in_quotes} with its quotes, "
-    + "as in --top {shlex.quote(in_quotes)}"
 }
 
 fn order_rows(old_tree: Tree, comparison: Comparison, top: Int?) -> Ordering {
   row = top else return ordering.improve(old_tree, comparison.values())
   ordering.improve_with_top(old_tree, comparison.values(), row) catch worse {
-    fail Failure { message: results.refusal(comparison.input.label(row), worse) }
+    fail Failure { message: top_row.score_refusal(comparison.input.label(row), worse) }
   }
 }
 
@@ -104,7 +91,7 @@ fn run(options: Options) {
       and if options.top is some(label) {
         first = best.tree.order()[0]
         best.top == first
-          and comparison.input.is_only_row_labeled(first, system.raw_name_bytes(label.text()))
+          and is_only_row_labeled(comparison.input, first, system.raw_name_bytes(label.text()))
       } else {
         best.top is none
       }
@@ -118,7 +105,7 @@ fn run(options: Options) {
 
   method = Method { log2: options.log2, scale: options.scale }
   input = read_sheet(options.input, method)
-  top = top_row(input, options)
+  top = find_top(input, options)
   results.check_can_save(options.out.path()) catch e { fail save_failure(options.out, e) }
 
   comparison = Comparison.of(input, method)

@@ -4,7 +4,7 @@ import printf
 import system
 import ./comparison { Comparison }
 import ./drawing
-import ./ordering { Ordering, WorseThanOld }
+import ./ordering { Ordering }
 
 // Both scores, with what a methods section has to say about them.
 pub fn summary(comparison: Comparison, ordering: Ordering) -> Text {
@@ -40,19 +40,7 @@ table values_wording(log2: Bool, scale: Bool) -> Str? {
   true  | true  => "log2(x + 1), then z-scores within each row"
 }
 
-fn rounded(score: F64) -> Text { printf.format_double(score, 'g', 8) }
-
-// Why the row with this label can't come first.
-pub fn refusal(label: Str, worse: WorseThanOld) -> Text {
-  var best = rounded(worse.best_score), limit = rounded(worse.old_score)
-  if best == limit {
-    best = "{worse.best_score}"
-    limit = "{worse.old_score}"
-  }
-
-  "can't put \"{label}\" first: the best order that begins with it scores {best}, "
-    + "which is worse than the old order's {limit}"
-}
+pub fn rounded(score: F64) -> Text { printf.format_double(score, 'g', 8) }
 
 // Makes a new folder. It appears whole or not at all, so a tree is never left beside a table from
 // another run.

@@ -12,10 +12,11 @@ const max_magnitude = 1e100
 
 pub type Sheet {
   separator: csv.Separator,
-  is_plain: Bool,             // If so, no quote was removed from a cell, and none may be added.
-  has_byte_order_mark: Bool,  // Without its mark, Excel would garble a label such as TNF-α.
+  pub readonly is_plain: Bool,  // If so, no quote was removed from a cell, and none may be added.
+  has_byte_order_mark: Bool,    // Without its mark, Excel would garble a label such as TNF-α.
   header: List<Text>,
-  rows: List<List<Text>>,    // Cells are written back from this text, so 1.50 stays 1.50.
+  // Cells are written back from this text, so 1.50 stays 1.50.
+  pub readonly rows: List<List<Text>>,
   quoted: List<List<Bool>>,  // Which cells came in CSV's quotes. The first list is the header's.
   pub readonly values: List<List<F64>>,
 }
@@ -262,31 +263,6 @@ fn measurements(cells: [Text], line: Size, method: Method) -> List<F64> {
 }
 
 pub fn Sheet.label(self, row: Int) -> Str { @rows[row][0] }
-
-// Whether this row has the label, and no other does.
-pub spec fn Sheet.is_only_row_labeled(self, row: Int, label: [u8]) -> Bool {
-  0 <= row < @rows.size and every at, cells in @rows { (cells[0] == label) == (at == row) }
-}
-
-pub type LabelProblem = missing | repeated
-
-// The one row whose whole label is this.
-pub fn Sheet.row_labeled(self, label: [u8]) -> Int {
-  claim if succeeds { @is_only_row_labeled(result, label) }
-  claim every row in 0..@rows.size {
-    if @is_only_row_labeled(row, label) { succeeds }
-  }
-
-  row = @rows.find_where(cells => cells[0] == label) else fail LabelProblem.missing
-  if @rows[row + 1..].any(cells => cells[0] == label) { fail LabelProblem.repeated }
-  row
-}
-
-// Whether the table is plain, and a row's whole label is this one between two quotes.
-pub fn Sheet.has_in_plain_quotes(self, label: [u8]) -> Bool {
-  in_quotes = concat(["\"", label, "\""])
-  @is_plain and @rows.any(cells => cells[0] == in_quotes)
-}
 
 // Whether this differs from the other table in nothing but its numbers, which have no quotes.
 pub spec fn Sheet.has_form_of(self, other: Sheet) -> Bool {

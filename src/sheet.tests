@@ -444,27 +444,6 @@ test "any label survives being written and read" (first: Text, second: Text) {
   expect csv.rows(swapped(text), ',') == [["gene", "a"], [second, "2"], [first, "1"]]
 }
 
-test "a row is found by its whole label, in which case and spaces count" {
-  sheet = Sheet.parse("gene,a\n\"TP53, short\",1\ntp53,2\n TP53,3\n\"TP53\",4\n,5\n")
-  for row, label in ["TP53, short", "tp53", " TP53", "TP53", ""] {
-    expect sheet.row_labeled(label) == row and sheet.label(row) == label
-  }
-
-  expect sheet.row_labeled(each("TP5", "TP53 ", "Tp53", "\"TP53\"", "gene", "1")) fails :missing
-}
-
-test "a label that repeats names no row, but the others still do" {
-  sheet = Sheet.parse("gene,a\nx,1\ngene,2\n\"x\",3\n")
-  expect sheet.row_labeled("x") fails :repeated
-  expect sheet.row_labeled("gene") == 1
-}
-
-test "a plain table's quotes are part of its labels" {
-  sheet = Sheet.parse("a\n\"x\"\t2\nsubunit B\"\t4\n")
-  expect sheet.row_labeled("\"x\"") == 0 and sheet.row_labeled("subunit B\"") == 1
-  expect sheet.row_labeled(each("x", "a")) fails :missing
-}
-
 // The table as it's saved with each of its numbers halved, and its rows in the opposite order.
 fn halved(text: Str) -> Text {
   sheet = Sheet.parse(text)
