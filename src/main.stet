@@ -43,7 +43,7 @@ data Failure { message: Text }
 
 fn read_sheet(file: cli.File, method: Method) -> Sheet {
   text = io.read_text(file.path()) catch e { fail Failure { message: "{e.unquoted()}" } }
-  Sheet.parse(text, method) catch problem { fail Failure { message: "{file.text()}: {problem}" } }
+  Sheet.parse(text, method) catch mistake { fail Failure { message: "{file.text()}: {mistake}" } }
 }
 
 // The row that --top names, if it was given.

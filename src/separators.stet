@@ -6,13 +6,6 @@ import ./raw_table { RawTable }
 // The comma comes last, since in a row such as a;1,5 it may be part of a number.
 const in_order: [csv.Separator; 4] = ['\t', ';', '|', ',']
 
-pub table plural(separator: csv.Separator) -> Str {
-  '\t' => "tabs"
-  ';'  => "semicolons"
-  '|'  => "bars"
-  else => "commas"
-}
-
 // A header and at least one row. Each row has this many cells, and ends in a number.
 pub spec fn ends_in_numbers_at(table: [List<Text>], width: Int) -> Bool {
   table.size >= 2 and width >= 2 and every row in table[1..] {

@@ -1,14 +1,15 @@
 // The biologist's table: a header, and then rows that each have a label and some measurements.
 import csv
+import ./measurements {
+  are_read_from, exact_text, has_rows_of, is_heat_map, is_r_heat_map, values_in,
+}
 import ./method { Method }
+import ./mistakes { Mistake }
 import ./quoting { spelled_row, spells }
 import ./raw_table { RawTable, are_lines_of, cells_in, has_no_lone_cr, lines_in }
-import ./separators { is_ambiguous, plural }
+import ./separators { is_ambiguous }
 
 const byte_order_mark = "\u{feff}"
-
-// Far beyond any real measurement, and small enough that no sum of squares can overflow.
-const max_magnitude = 1e100
 
 pub type Sheet {
   separator: csv.Separator,
@@ -32,51 +33,6 @@ pub type Sheet {
   claim @quoted.size == @rows.size + 1 and @quoted[0].size == @header.size
   claim every at, cells in @rows { @quoted[at + 1].size == cells.size }
 
-// Whether these are the numbers that the cells after the label spell, and all are within range.
-spec fn are_read_from(values: [F64], cells: [Text]) -> Bool {
-  values.size + 1 == cells.size and every at, value in values {
-    identical(cells[at + 1].trim().to_float(), some(value)) and value.abs() <= 1e100
-  }
-}
-
-pub type Problem =
-  | malformed(csv.ParseError)
-  | no_rows
-  | no_measurements
-  | too_narrow_to_scale
-  | wrong_width(line: Size, found: Size, expected: Size)
-  | unlike_most_rows(line: Size, found: Size, expected: Size)
-  | not_a_number(Cell)
-  | too_large(Cell)
-  | negative(Cell)
-  | ambiguous(chosen: csv.Separator, other: csv.Separator, mistake_with_other: Problem)
-
-pub data Cell { line: Size, column: Size, text: Text }
-
-Problem is Shown {
-  fn text(self) -> Text {
-    match self {
-      :malformed(error) => "line {error.line}: {error.kind.message()}"
-      :no_rows => "expected a header and at least one row"
-      :no_measurements => "expected a column of labels and at least one of measurements"
-      :too_narrow_to_scale =>
-        "--scale needs at least two columns of measurements, but there's only one"
-      :wrong_width(line, found, expected) =>
-        "line {line}: the row has {found.with_noun("cell", "cells")}, but the header has {expected}"
-      :unlike_most_rows(line, found, expected) =>
-        "line {line}: the row has {found.with_noun("cell", "cells")}, but most rows have {expected}"
-      :not_a_number(cell) => "{cell.place()}: expected a number, but found \"{cell.text}\""
-      :too_large(cell) => "{cell.place()}: {cell.text} isn't between -1e100 and 1e100"
-      :negative(cell) => "{cell.place()}: {cell.text} is negative, which --log2 doesn't allow"
-      :ambiguous(chosen, other, mistake) =>
-        "the cells could be separated by {plural(chosen)} or by {plural(other)}, "
-          + "and tabs or quoted labels settle it. With {plural(other)}, {mistake.text()}"
-    }
-  }
-}
-
-fn Cell.place(self) -> Text { "line {@line}, column {@column}" }
-
 // Whether this has the text's header and every one of its rows, in order, and nothing else. Each of
 // them also gives back its own line, quotes and all.
 pub spec fn Sheet.is_read_from(self, text: Str) -> Bool {
@@ -97,34 +53,6 @@ pub spec fn Sheet.suits(self, method: Method) -> Bool {
   }
 }
 
-spec fn is_measurement(cell: Str, method: Method) -> Bool {
-  cell.trim().to_float() is some(value)
-    and value.abs() <= 1e100
-    and (value >= 0.0 or not method.log2)
-}
-
-spec fn is_row(cells: [Text], width: Int, method: Method) -> Bool {
-  cells.size == width and every column in 1..cells.size { is_measurement(cells[column], method) }
-}
-
-// A header and at least one row. Each row has this many cells: a label and at least one
-// measurement, or two if they're to be scaled.
-spec fn has_rows_of(table: [List<Text>], width: Int, method: Method) -> Bool {
-  table.size >= 2
-    and width >= (if method.scale { 3 } else { 2 })
-    and every at in 1..table.size { is_row(table[at], width, method) }
-}
-
-spec fn is_heat_map(table: [List<Text>], method: Method) -> Bool {
-  table.size > 0 and has_rows_of(table, table[0].size, method)
-}
-
-// R's write.table puts no cell above the labels.
-spec fn is_r_heat_map(table: [List<Text>], method: Method) -> Bool {
-  table.size > 0 and has_rows_of(table, table[0].size + 1, method)
-}
-
-// What the method can't compare is a mistake like any other, so that the first is reported.
 pub fn Sheet.parse(text: Str, method: Method = Method {}) -> Sheet {
   // A TSV file is split at its tabs, whatever its labels and its header hold.
   claim if csv.rows(text, '\t') returns table and is_heat_map(table, method) {
@@ -197,7 +125,7 @@ pub fn Sheet.parse(text: Str, method: Method = Method {}) -> Sheet {
   }
 
   if separators.rival(rows, quoted, separator) is some(other) {
-    fail Problem.ambiguous(separator, other, mistake_with(other, text, method))
+    fail Mistake.ambiguous(separator, other, mistake_with(other, text, method))
   }
 
   spec all_rows = rows
@@ -207,59 +135,9 @@ pub fn Sheet.parse(text: Str, method: Method = Method {}) -> Sheet {
 }
 
 // The first mistake in the table if it's split at this other separator.
-fn mistake_with(rival: csv.Separator, text: Str, method: Method) -> Problem {
-  _ = values_in(RawTable.split(text, rival), method) catch problem { return problem }
+fn mistake_with(rival: csv.Separator, text: Str, method: Method) -> Mistake {
+  _ = values_in(RawTable.split(text, rival), method) catch mistake { return mistake }
   panic("a rival leaves the chosen separator in a cell that should be a number")
-}
-
-// Reads the numbers in each row, or fails with the mistake that comes first in the file.
-fn values_in(raw: RawTable, method: Method) -> List<List<F64>> {
-  claim succeeds == (raw.error is none and has_rows_of(raw.rows, raw.width(), method))
-  claim if succeeds {
-    result.size + 1 == raw.rows.size
-      and every at, numbers in result { are_read_from(numbers, raw.rows[at + 1]) }
-  }
-
-  width = raw.width()
-  if not raw.rows.is_empty() and width < 2 { fail Problem.no_measurements }
-  if method.scale and width == 2 { fail Problem.too_narrow_to_scale }
-
-  var values = List<List<F64>>()
-  for at in 1..raw.rows.size {
-    cells = raw.rows[at]
-    if cells.size != width {
-      if raw.has_short_header() {
-        fail Problem.unlike_most_rows(raw.lines[at], cells.size, width)
-      }
-
-      fail Problem.wrong_width(raw.lines[at], cells.size, width)
-    }
-
-    values.push(measurements(cells, raw.lines[at], method))
-  }
-
-  if raw.error is some(error) { fail Problem.malformed(error) }
-  if values.is_empty() { fail Problem.no_rows }
-  values
-}
-
-// Reads every cell but the first, which is the label.
-fn measurements(cells: [Text], line: Size, method: Method) -> List<F64> {
-  proved require cells.size > 0
-  claim if succeeds { are_read_from(result, cells) }
-  claim succeeds == every at in 1..cells.size { is_measurement(cells[at], method) }
-
-  var values = List<F64>()
-  for at in 1..cells.size {
-    text = cells[at]
-    value =
-      text.trim().to_float() else fail Problem.not_a_number(Cell { line, column: at + 1, text })
-    if value.abs() > max_magnitude { fail Problem.too_large(Cell { line, column: at + 1, text }) }
-    if method.log2 and value < 0.0 { fail Problem.negative(Cell { line, column: at + 1, text }) }
-    values.push(value)
-  }
-
-  values
 }
 
 pub fn Sheet.label(self, row: Int) -> Str { @rows[row][0] }
@@ -307,20 +185,6 @@ fn cells_of(label: Str, values: [F64]) -> List<Text> {
   var cells: List<Text> = [label]
   for value in values { cells.push(exact_text(value)) }
   cells
-}
-
-// The shortest text that reads back as this very number.
-fn exact_text(value: F64) -> Text {
-  claim identical(result.trim().to_float(), some(value)) and value.abs() <= 1e100
-
-  // Interpolation leaves out a zero's sign.
-  text: Text = if value.bits() == (-0.0).bits() { "-0" } else { "{value}" }
-  read = text.trim().to_float() else panic("a compared value is finite")
-  if read.bits() != value.bits() or value.abs() > max_magnitude {
-    panic("a compared value reads back exactly")
-  }
-
-  text
 }
 
 // A row of cells as a line of the file.

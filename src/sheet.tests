@@ -8,7 +8,7 @@ fn swapped(text: Str) -> Text {
 }
 
 fn complaint(text: Str, method: Method = Method {}) -> Text {
-  _ = Sheet.parse(text, method) catch problem { return problem.text() }
+  _ = Sheet.parse(text, method) catch mistake { return mistake.text() }
   "accepted"
 }
 
@@ -253,6 +253,13 @@ fn written(table: [List<Text>], separator: csv.Separator) -> Text {
   text
 }
 
+table name_of(separator: u8) -> Str {
+  '\t' => "tabs"
+  ';'  => "semicolons"
+  '|'  => "bars"
+  else => "commas"
+}
+
 test "a table is split at its own separator, whatever its names hold, or is ambiguous" (seed: u32) {
   mark = each(",", ";", "|", "\t")
   separator: csv.Separator = each(',', ';', '|', '\t')
@@ -263,7 +270,7 @@ test "a table is split at its own separator, whatever its names hold, or is ambi
   names = [table[0].join("")] + table[1..].map(row => row[0])
   fewest = names.map(name => name.count(mark)).min() else panic("there's a header")
   if separator != '\t' and mark[0] != separator and fewest >= table[0].size - 1 {
-    expect complaint(text).contains("by {plural(separator)} or by {plural(mark[0])},")
+    expect complaint(text).contains("by {name_of(separator)} or by {name_of(mark[0])},")
     return
   }
 
