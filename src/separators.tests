@@ -1,4 +1,6 @@
-test choose {
+fn chosen(text: Str) -> csv.Separator? { split(text)?.separator }
+
+test chosen {
   // A label may end in a separator, or in a separator and a number.
   "gene,starts\tlevel\nTP53,\t1\n"               => '\t'
   "symbol|id,a\nTP53|7157,1.5\n"                 => ','
@@ -16,4 +18,7 @@ test choose {
   // A mistake in some of the rows doesn't change the separator.
   "gene\tliver, 0 h, rep 1\na, b\tNA\nc, d\t1\n" => '\t'
   "gene;level, mean\na;<0,1\nb;1,5\n"            => ';'
+
+  // One in most of them leaves no separator that suits the table.
+  "gene,a\nx,1\ny,NA\nz,NA\n"                    => none
 }

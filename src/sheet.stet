@@ -1,5 +1,7 @@
 // The biologist's table: a header, and then rows that each have a label and some measurements.
 import csv
+import ./ambiguity { is_ambiguous }
+import ./blame
 import ./measurements {
   are_read_from, exact_text, has_rows_of, is_heat_map, is_r_heat_map, values_in,
 }
@@ -7,7 +9,7 @@ import ./method { Method }
 import ./mistakes { Mistake }
 import ./quoting { spelled_row, spells }
 import ./raw_table { RawTable, are_lines_of, cells_in, has_no_lone_cr, lines_in }
-import ./separators { is_ambiguous }
+import ./separators { has_reading_without_tabs }
 
 const byte_order_mark = "\u{feff}"
 
@@ -59,15 +61,17 @@ pub fn Sheet.parse(text: Str, method: Method = Method {}) -> Sheet {
     succeeds and result.separator == '\t'
   }
 
-  // So is one with R's header, unless it's also a CSV file.
+  // So is one with R's header, unless it also reads with another separator.
   claim if csv.rows(text, '\t') returns table
       and is_r_heat_map(table, method)
-      and not separators.is_csv(text) {
+      and not has_reading_without_tabs(text) {
     succeeds and result.separator == '\t'
   }
 
   // So is one whose quotes break CSV's rules, wherever they are.
-  claim if (csv.rows(text, '\t') fails _) and not separators.is_csv(text) and has_no_lone_cr(text) {
+  claim if (csv.rows(text, '\t') fails _)
+      and not has_reading_without_tabs(text)
+      and has_no_lone_cr(text) {
     every table: List<List<Text>> {
       if are_lines_of(table, text)
           and (is_heat_map(table, method) or is_r_heat_map(table, method)) {
@@ -77,24 +81,24 @@ pub fn Sheet.parse(text: Str, method: Method = Method {}) -> Sheet {
   }
 
   // Any other good table is accepted, unless it's ambiguous.
-  claim if csv.rows(text, separators.choose(text)) returns table and is_heat_map(table, method) {
+  claim if csv.rows(text, split(text).separator) returns table and is_heat_map(table, method) {
     succeeds or any flags: List<List<Bool>> {
-      spells(csv.without_bom(text, true), table, flags, separators.choose(text))
-        and is_ambiguous(table, flags, separators.choose(text))
+      spells(csv.without_bom(text, true), table, flags, split(text).separator)
+        and is_ambiguous(table, flags, split(text).separator)
     }
   }
 
-  // A CSV file is never taken for R's table or a plain one because of the tabs in its cells.
-  claim if succeeds and separators.is_csv(text) {
+  // A file with another separator is never taken for R's or a plain one because it holds tabs.
+  claim if succeeds and has_reading_without_tabs(text) {
     result.header.size == result.rows[0].size and not result.is_plain
   }
 
   claim if succeeds {
-    result.is_plain == RawTable.split(text, separators.choose(text)).is_plain
+    result.is_plain == RawTable.split(text, split(text).separator).is_plain
   }
 
   claim if succeeds {
-    result.is_read_from(text) and result.separator == separators.choose(text)
+    result.is_read_from(text) and result.separator == split(text).separator
   }
 
   claim if succeeds { result.suits(method) }
@@ -104,7 +108,7 @@ pub fn Sheet.parse(text: Str, method: Method = Method {}) -> Sheet {
     not is_ambiguous([result.header] + result.rows, result.quoted, result.separator)
   }
 
-  raw = RawTable.split(text, separators.choose(text))
+  raw = split(text)
 
   // A good table with tabs has a number at the end of each row, which is what gets the tab chosen.
   spec tabbed = RawTable.split(text, '\t')
@@ -112,7 +116,7 @@ pub fn Sheet.parse(text: Str, method: Method = Method {}) -> Sheet {
     and (is_heat_map(tabbed.rows, method) or is_r_heat_map(tabbed.rows, method))
   prove if is_good { has_rows_of(tabbed.rows, tabbed.width(), method) }
   prove if is_good { separators.ends_in_numbers_at(tabbed.rows, tabbed.width()) }
-  prove if is_good and not separators.is_csv(text) { separators.choose(text) == '\t' }
+  prove if is_good and not has_reading_without_tabs(text) { split(text).separator == '\t' }
 
   values = values_in(raw, method)
   has_byte_order_mark = text.starts_with(byte_order_mark)
@@ -124,7 +128,7 @@ pub fn Sheet.parse(text: Str, method: Method = Method {}) -> Sheet {
     quoting.find(text.trim_prefix(byte_order_mark), rows, separator)
   }
 
-  if separators.rival(rows, quoted, separator) is some(other) {
+  if ambiguity.rival(rows, quoted, separator) is some(other) {
     fail Mistake.ambiguous(separator, other, mistake_with(other, text, method))
   }
 
@@ -133,6 +137,8 @@ pub fn Sheet.parse(text: Str, method: Method = Method {}) -> Sheet {
   prove [header] + rows == all_rows
   Sheet { separator, is_plain, has_byte_order_mark, header, rows, quoted, values }
 }
+
+fn split(text: Str) -> RawTable { separators.split(text) else blame.furthest_split(text) }
 
 // The first mistake in the table if it's split at this other separator.
 fn mistake_with(rival: csv.Separator, text: Str, method: Method) -> Mistake {

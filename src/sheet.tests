@@ -128,6 +128,14 @@ test "of two mistakes on one line, the one in the later column is reported" {
   expect complaint(header + "P1;P2;P3,1,NA\n").starts_with("line 2, column 3:")
 }
 
+test "a number that's too large or negative still speaks for its separator" {
+  header = "protein,liver;0 h,liver;6 h\n"
+  expect complaint(header + "P1;P2;P3,2e100,NA\n")
+    == "line 2, column 2: 2e100 isn't between -1e100 and 1e100"
+  expect complaint(header + "P1;P2;P3,-1,NA\n", Method { log2: true })
+    == "line 2, column 2: -1 is negative, which --log2 doesn't allow"
+}
+
 test "a wrong separator is blamed if it suits the table, or reads further" {
   // These are the limits that README.md gives.
   expect complaint("symbol|id,a\nTP53|7157,1\nMYC|4609,NA\n").starts_with("line 2, column 2:")
