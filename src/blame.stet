@@ -27,12 +27,11 @@ pub fn furthest_split(text: Str) -> RawTable {
 // separator is blamed.
 fn where_numbers_stop(raw: RawTable) -> (Int, Int) {
   width = raw.width()
-  if width < 2 { return (0, 0) }
-  for at in 1..raw.rows.size {
-    cells = raw.rows[at]
-    if cells.size != width { return (at, 0) }
+  if width < 2 { return (-1, 0) }  // The header is already bad.
+  for at, row in raw.rows {
+    if row.cells.size != width { return (at, 0) }
     for column in 1..width {
-      if not is_number(cells[column].trim()) { return (at, column) }
+      if not is_number(row.cells[column].trim()) { return (at, column) }
     }
   }
 
@@ -49,7 +48,5 @@ fn likeliest_split(text: Str) -> RawTable {
 
 // Whether it should have several columns, and at least half of the rows have more than one cell.
 fn half_of_rows_are_divided(raw: RawTable) -> Bool {
-  if raw.width() < 2 { return false }
-  rows = raw.rows[1..]
-  2 * rows.count(row => row.size > 1) >= rows.size
+  raw.width() >= 2 and 2 * raw.rows.count(row => row.cells.size > 1) >= raw.rows.size
 }

@@ -2,6 +2,7 @@
 import ./method { Method }
 import ./mistakes { BadCell, Mistake }
 import ./raw_table { RawTable }
+import ./row { cells_of }
 
 // Far beyond any real measurement, and small enough that no sum of squares can overflow.
 const max_magnitude = 1e100
@@ -23,39 +24,39 @@ spec fn is_row(cells: [Text], width: Int, method: Method) -> Bool {
   cells.size == width and every column in 1..cells.size { is_measurement(cells[column], method) }
 }
 
-// A header and at least one row. Each row has this many cells: a label and at least one
-// measurement, or two if they're to be scaled.
-pub spec fn has_rows_of(table: [List<Text>], width: Int, method: Method) -> Bool {
-  table.size >= 2
+// At least one row. Each has this many cells: a label and at least one measurement, or two if
+// they're to be scaled.
+pub spec fn are_good_rows(rows: [List<Text>], width: Int, method: Method) -> Bool {
+  rows.size >= 1
     and width >= (if method.scale { 3 } else { 2 })
-    and every at in 1..table.size { is_row(table[at], width, method) }
+    and every cells in rows { is_row(cells, width, method) }
 }
 
 pub spec fn is_heat_map(table: [List<Text>], method: Method) -> Bool {
-  table.size > 0 and has_rows_of(table, table[0].size, method)
+  table.size > 0 and are_good_rows(table[1..], table[0].size, method)
 }
 
 // R's write.table puts no cell above the labels.
 pub spec fn is_r_heat_map(table: [List<Text>], method: Method) -> Bool {
-  table.size > 0 and has_rows_of(table, table[0].size + 1, method)
+  table.size > 0 and are_good_rows(table[1..], table[0].size + 1, method)
 }
 
 // Reads the numbers in each row, or fails with the mistake that comes first in the file. What the
 // method can't compare is a mistake like any other, so that it's reported in its turn.
 pub fn values_in(raw: RawTable, method: Method) -> List<List<F64>> {
-  claim succeeds == (raw.error is none and has_rows_of(raw.rows, raw.width(), method))
+  claim succeeds == (raw.error is none and are_good_rows(cells_of(raw.rows), raw.width(), method))
   claim if succeeds {
-    result.size + 1 == raw.rows.size
-      and every at, numbers in result { are_read_from(numbers, raw.rows[at + 1]) }
+    result.size == raw.rows.size
+      and every at, numbers in result { are_read_from(numbers, raw.rows[at].cells) }
   }
 
   width = raw.width()
-  if not raw.rows.is_empty() and width < 2 { fail Mistake.no_measurements }
+  if width == 1 { fail Mistake.no_measurements }
   if method.scale and width == 2 { fail Mistake.too_narrow_to_scale }
 
   var values = List<List<F64>>()
-  for at in 1..raw.rows.size {
-    cells = raw.rows[at]
+  for at, row in raw.rows {
+    cells = row.cells
     if cells.size != width {
       if raw.has_short_header() {
         fail Mistake.unlike_most_rows(raw.lines[at], cells.size, width)

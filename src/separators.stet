@@ -2,32 +2,33 @@
 // "sp|P04637|P53_HUMAN" do, so counting them won't do. It's the numbers that show the real one.
 import csv
 import ./raw_table { RawTable }
+import ./row { cells_of }
 
 // The comma comes last, since in a row such as a;1,5 it may be part of a number.
 pub const in_order: [csv.Separator; 4] = ['\t', ';', '|', ',']
 
-// A header and at least one row. Each row has this many cells, and ends in a number.
-pub spec fn ends_in_numbers_at(table: [List<Text>], width: Int) -> Bool {
-  table.size >= 2 and width >= 2 and every row in table[1..] {
-    row.size == width and row[row.size - 1].trim().to_float() is not none
+// At least one row. Each has this many cells, and ends in a number.
+pub spec fn end_in_numbers(rows: [List<Text>], width: Int) -> Bool {
+  rows.size >= 1 and width >= 2 and every cells in rows {
+    cells.size == width and cells[cells.size - 1].trim().to_float() is not none
   }
 }
 
-// The same, where the rows are as wide as the header.
-spec fn ends_in_numbers(table: [List<Text>]) -> Bool {
-  table.size > 0 and ends_in_numbers_at(table, table[0].size)
+// A header, and then such rows that are as wide as it.
+spec fn is_ordinary_table(table: [List<Text>]) -> Bool {
+  table.size > 0 and end_in_numbers(table[1..], table[0].size)
 }
 
 // Splits the text at the first separator that suits it, or returns none if none does.
 pub fn split(text: Str) -> RawTable? {
   claim if result is some(raw) { identical(raw, RawTable.split(text, raw.separator)) }
-  claim if csv.rows(text, '\t') returns table and ends_in_numbers(table) {
+  claim if csv.rows(text, '\t') returns table and is_ordinary_table(table) {
     result?.separator == '\t'
   }
 
   claim if RawTable.split(text, '\t') returns raw
       and raw.error is none
-      and ends_in_numbers_at(raw.rows, raw.width())
+      and end_in_numbers(cells_of(raw.rows), raw.width())
       and not has_reading_without_tabs(text) {
     result?.separator == '\t'
   }
@@ -49,13 +50,13 @@ pub fn split(text: Str) -> RawTable? {
 // What it takes for a separator to suit a table. A row only counts if it has the right width. Half
 // is enough so that a table with mistakes, such as missing values, still gets its own separator.
 fn half_of_rows_end_in_number(raw: RawTable) -> Bool {
-  claim if raw.error is none and ends_in_numbers_at(raw.rows, raw.width()) { result }
+  claim if raw.error is none and end_in_numbers(cells_of(raw.rows), raw.width()) { result }
 
   width = raw.width()
-  if raw.error is not none or raw.rows.size < 2 or width < 2 { return false }
+  if raw.error is not none or raw.rows.is_empty() or width < 2 { return false }
 
-  rows = raw.rows[1..]
-  2 * rows.count(row => row.size == width and looks_like_number(row[width - 1])) >= rows.size
+  good = raw.rows.count(row => row.cells.size == width and looks_like_number(row.cells[width - 1]))
+  2 * good >= raw.rows.size
 }
 
 // Whether another separator than the tab makes every row as wide as the header and end in a number.
@@ -69,7 +70,7 @@ pub fn has_reading_without_tabs(text: Str) -> Bool {
 }
 
 fn every_row_ends_in_number(text: Str, separator: csv.Separator) -> Bool {
-  claim result == (csv.rows(text, separator) returns cells and ends_in_numbers(cells))
+  claim result == (csv.rows(text, separator) returns cells and is_ordinary_table(cells))
 
   table = csv.rows(text, separator) catch _ { return false }
   table.size >= 2

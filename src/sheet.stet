@@ -3,49 +3,42 @@ import csv
 import ./ambiguity { is_ambiguous }
 import ./blame
 import ./measurements {
-  are_read_from, exact_text, has_rows_of, is_heat_map, is_r_heat_map, values_in,
+  are_read_from, exact_text, are_good_rows, is_heat_map, is_r_heat_map, values_in,
 }
 import ./method { Method }
 import ./mistakes { Mistake }
-import ./quoting { spelled_row, spells }
-import ./raw_table { RawTable, are_lines_of, cells_in, has_no_lone_cr, lines_in }
+import ./raw_table {
+  RawTable, are_lines_of, are_rows_of, byte_order_mark, cells_in, has_no_lone_cr,
+}
+import ./row { Row, cells_of }
 import ./separators { has_reading_without_tabs }
 
-const byte_order_mark = "\u{feff}"
-
 pub type Sheet {
-  separator: csv.Separator,
-  pub readonly is_plain: Bool,  // If so, no quote was removed from a cell, and none may be added.
-  has_byte_order_mark: Bool,    // Without its mark, Excel would garble a label such as TNF-α.
-  header: List<Text>,
-  // Cells are written back from this text, so 1.50 stays 1.50.
-  pub readonly rows: List<List<Text>>,
-  quoted: List<List<Bool>>,  // Which cells came in CSV's quotes. The first list is the header's.
-  pub readonly values: List<List<F64>>,
+  pub readonly separator: csv.Separator,
+  pub readonly is_plain: Bool,             // Whether its quotes were read as ordinary characters.
+  pub readonly has_byte_order_mark: Bool,  // Without it, Excel would garble a label such as TNF-α.
+  pub readonly header: Row,
+  pub readonly rows: List<Row>,          // Those below the header.
+  pub readonly values: List<List<F64>>,  // The numbers in each of those rows.
 }
-  claim @rows.size == @values.size and @header.size >= 1
-  claim every at, cells in @rows {
-    cells.size >= 2 and cells.size == @rows[0].size and are_read_from(@values[at], cells)
+  claim @rows.size == @values.size and @header.cells.size >= 1
+  claim every at, row in @rows {
+    row.cells.size >= 2
+      and row.cells.size == @rows[0].cells.size
+      and are_read_from(@values[at], row.cells)
   }
 
-  claim every cells in @rows {
-    cells.size == @header.size or @separator == '\t' and cells.size == @header.size + 1
+  claim every row in @rows {
+    row.cells.size == @header.cells.size
+      or @separator == '\t' and row.cells.size == @header.cells.size + 1
   }
 
-  claim @quoted.size == @rows.size + 1 and @quoted[0].size == @header.size
-  claim every at, cells in @rows { @quoted[at + 1].size == cells.size }
+spec fn Sheet.header_and_rows(self) -> [Row] { [@header] + @rows }
 
-// Whether this has the text's header and every one of its rows, in order, and nothing else. Each of
-// them also gives back its own line, quotes and all.
+// Whether this has the text's header and every one of its rows, in order, and nothing else.
 pub spec fn Sheet.is_read_from(self, text: Str) -> Bool {
   @has_byte_order_mark == text.starts_with(byte_order_mark)
-    and if @is_plain {
-      are_lines_of([@header] + @rows, text)
-        and every at, cells in [@header] + @rows { @line(cells, []) == lines_in(text)[at] + "\n" }
-    } else {
-      csv.has_same_cells([@header] + @rows, cells_in(text, @separator))
-        and spells(csv.without_bom(text, true), [@header] + @rows, @quoted, @separator)
-    }
+    and are_rows_of(@header_and_rows(), text, @separator, @is_plain)
 }
 
 // Whether the method can compare these rows.
@@ -75,37 +68,36 @@ pub fn Sheet.parse(text: Str, method: Method = Method {}) -> Sheet {
     every table: List<List<Text>> {
       if are_lines_of(table, text)
           and (is_heat_map(table, method) or is_r_heat_map(table, method)) {
-        succeeds and result.separator == '\t' and [result.header] + result.rows == table
+        succeeds and result.separator == '\t' and cells_of(result.header_and_rows()) == table
       }
     }
   }
 
   // Any other good table is accepted, unless it's ambiguous.
-  claim if csv.rows(text, split(text).separator) returns table and is_heat_map(table, method) {
-    succeeds or any flags: List<List<Bool>> {
-      spells(csv.without_bom(text, true), table, flags, split(text).separator)
-        and is_ambiguous(table, flags, split(text).separator)
-    }
+  spec chosen = split(text)
+  claim if csv.rows(text, chosen.separator) returns table and is_heat_map(table, method) {
+    chosen.is_read_from(text)
+      and (succeeds or is_ambiguous(chosen.header, chosen.rows, chosen.separator))
   }
 
   // A file with another separator is never taken for R's or a plain one because it holds tabs.
   claim if succeeds and has_reading_without_tabs(text) {
-    result.header.size == result.rows[0].size and not result.is_plain
+    result.header.cells.size == result.rows[0].cells.size and not result.is_plain
   }
 
   claim if succeeds {
-    result.is_plain == RawTable.split(text, split(text).separator).is_plain
+    result.is_plain == RawTable.split(text, chosen.separator).is_plain
   }
 
   claim if succeeds {
-    result.is_read_from(text) and result.separator == split(text).separator
+    result.is_read_from(text) and result.separator == chosen.separator
   }
 
   claim if succeeds { result.suits(method) }
 
   // No table is accepted that may have been meant for another separator.
   claim if succeeds {
-    not is_ambiguous([result.header] + result.rows, result.quoted, result.separator)
+    not is_ambiguous(result.header, result.rows, result.separator)
   }
 
   raw = split(text)
@@ -113,29 +105,23 @@ pub fn Sheet.parse(text: Str, method: Method = Method {}) -> Sheet {
   // A good table with tabs has a number at the end of each row, which is what gets the tab chosen.
   spec tabbed = RawTable.split(text, '\t')
   spec is_good = tabbed.error is none
-    and (is_heat_map(tabbed.rows, method) or is_r_heat_map(tabbed.rows, method))
-  prove if is_good { has_rows_of(tabbed.rows, tabbed.width(), method) }
-  prove if is_good { separators.ends_in_numbers_at(tabbed.rows, tabbed.width()) }
-  prove if is_good and not has_reading_without_tabs(text) { split(text).separator == '\t' }
-
-  values = values_in(raw, method)
-  has_byte_order_mark = text.starts_with(byte_order_mark)
-  (separator, is_plain) = (raw.separator, raw.is_plain)
-  var rows = raw.into_rows()
-  quoted = if is_plain {
-    rows.map(cells => List.filled(cells.size, false))
-  } else {
-    quoting.find(text.trim_prefix(byte_order_mark), rows, separator)
+    and (is_heat_map(tabbed.cells(), method) or is_r_heat_map(tabbed.cells(), method))
+  prove if is_good { are_good_rows(cells_of(tabbed.rows), tabbed.width(), method) }
+  prove if is_good {
+    separators.end_in_numbers(cells_of(tabbed.rows), tabbed.width())
   }
 
-  if ambiguity.rival(rows, quoted, separator) is some(other) {
+  prove if is_good and not has_reading_without_tabs(text) { raw.separator == '\t' }
+
+  values = values_in(raw, method)
+  (separator, is_plain) = (raw.separator, raw.is_plain)
+  (header, rows) = raw.into_header_and_rows()
+  if ambiguity.rival(header, rows, separator) is some(other) {
     fail Mistake.ambiguous(separator, other, mistake_with(other, text, method))
   }
 
-  spec all_rows = rows
-  header = rows.remove(0)
-  prove [header] + rows == all_rows
-  Sheet { separator, is_plain, has_byte_order_mark, header, rows, quoted, values }
+  has_byte_order_mark = text.starts_with(byte_order_mark)
+  Sheet { separator, is_plain, has_byte_order_mark, header, rows, values }
 }
 
 fn split(text: Str) -> RawTable { separators.split(text) else blame.furthest_split(text) }
@@ -146,7 +132,7 @@ fn mistake_with(rival: csv.Separator, text: Str, method: Method) -> Mistake {
   panic("a rival leaves the chosen separator in a cell that should be a number")
 }
 
-pub fn Sheet.label(self, row: Int) -> Str { @rows[row][0] }
+pub fn Sheet.label(self, row: Int) -> Str { @rows[row].cells[0] }
 
 // Whether this differs from the other table in nothing but its numbers, which have no quotes.
 pub spec fn Sheet.has_form_of(self, other: Sheet) -> Bool {
@@ -154,14 +140,17 @@ pub spec fn Sheet.has_form_of(self, other: Sheet) -> Bool {
     and @is_plain == other.is_plain
     and @has_byte_order_mark == other.has_byte_order_mark
     and @header == other.header
-    and @quoted[0] == other.quoted[0]
     and @rows.size == other.rows.size
-    and every at, cells in @rows {
-      cells.size == other.rows[at].size
-        and cells[0] == other.rows[at][0]
-        and @quoted[at + 1][0] == other.quoted[at + 1][0]
-        and not @quoted[at + 1][1..].has(true)
-    }
+    and every at, row in @rows { has_label_of(row, other.rows[at]) }
+}
+
+// Whether the row has the other's width, and its label with its quotes, but no other quotes.
+spec fn has_label_of(row: Row, other: Row) -> Bool {
+  row.cells.size == other.cells.size
+    and row.cells.size > 0
+    and row.cells[0] == other.cells[0]
+    and row.quoted[0] == other.quoted[0]
+    and not row.quoted[1..].has(true)
 }
 
 // The same table with other numbers in it.
@@ -169,34 +158,23 @@ pub fn Sheet.with_values(self, take values: List<List<F64>>) -> Sheet {
   require values.size == @values.size, every at, row in values { row.size == @values[at].size }
   claim result.has_form_of(self) and identical(result.values, old values)
 
-  rows = List.filled_by(@rows.size, at => cells_of(@rows[at][0], values[at]))
-  quoted = List.filled_by(@quoted.size, at => {
-    List.filled_by(@quoted[at].size, column => @quoted[at][column] and (at == 0 or column == 0))
-  })
-
   Sheet {
     separator: @separator,
     is_plain: @is_plain,
     has_byte_order_mark: @has_byte_order_mark,
     header: @header,
-    rows,
-    quoted,
+    rows: List.filled_by(@rows.size, at => row_with_values(@rows[at], values[at])),
     values,
   }
 }
 
-fn cells_of(label: Str, values: [F64]) -> List<Text> {
-  claim are_read_from(values, result) and result[0] == label
+fn row_with_values(row: Row, values: [F64]) -> Row {
+  proved require row.cells.size == values.size + 1
+  claim are_read_from(values, result.cells) and has_label_of(result, row)
 
-  var cells: List<Text> = [label]
+  var cells: List<Text> = [row.cells[0]]
   for value in values { cells.push(exact_text(value)) }
-  cells
-}
-
-// A row of cells as a line of the file.
-spec fn Sheet.line(self, cells: [Text], quoted: [Bool]) -> [u8] {
-  if @is_plain { return cells.join("\t") + "\n" }
-  spelled_row(cells, quoted, @separator) + "\n"
+  Row { quoted: List.filled_by(cells.size, column => column == 0 and row.quoted[0]), cells }
 }
 
 // What comes before the header. A header that itself begins with a byte-order mark came after a
@@ -205,29 +183,30 @@ fn Sheet.opening(self) -> Str {
   claim (result == byte_order_mark) == @has_byte_order_mark
   claim @has_byte_order_mark
     or result == ""
-    or result == "\n" and not @is_plain and @header[0].starts_with(byte_order_mark)
+    or result == "\n" and not @is_plain and @header.cells[0].starts_with(byte_order_mark)
 
   if @has_byte_order_mark { return byte_order_mark }
-  if @is_plain or @quoted[0][0] or not @header[0].starts_with(byte_order_mark) { "" } else { "\n" }
+  if @is_plain or @header.quoted[0] { return "" }
+  if @header.cells[0].starts_with(byte_order_mark) { "\n" } else { "" }
 }
 
-spec fn Sheet.first_line(self) -> [u8] { @opening() + @line(@header, @quoted[0]) }
+spec fn lines_of(rows: [Row], separator: u8) -> [u8] {
+  rows.flat_map(row => row.spelling(separator) + "\n")
+}
 
-spec fn Sheet.lines(self, order: [Int]) -> [u8] {
-  order.flat_map(row => {
-    if @rows.get(row) is some(cells) { @line(cells, @quoted[row + 1]) } else { [] }
-  })
+// The header, and then the rows in this order.
+spec fn Sheet.saved_rows(self, order: [Int]) -> [Row] {
+  require every row in order { 0 <= row < @rows.size }
+
+  [@header] + order.map(row => @rows[row])
 }
 
 // Whether this text is the header's line and then these rows' lines. Unless the table is plain, a
 // CSV reader also has to find just their cells in it.
 pub spec fn Sheet.is_reordered_in(self, text: [u8], order: [Int]) -> Bool {
-  text == @first_line() + @lines(order)
-    and (@is_plain or csv.has_same_cells([@header] + @rows_in(order), cells_in(text, @separator)))
-}
-
-spec fn Sheet.rows_in(self, order: [Int]) -> [List<Text>] {
-  order.map(row => @rows.get(row) else [])
+  (every row in order { 0 <= row < @rows.size })
+    and text == @opening() + lines_of(@saved_rows(order), @separator)
+    and (@is_plain or csv.has_same_cells(cells_of(@saved_rows(order)), cells_in(text, @separator)))
 }
 
 pub fn Sheet.text_in_order(self, order: [Int]) -> Text {
@@ -237,43 +216,37 @@ pub fn Sheet.text_in_order(self, order: [Int]) -> Text {
 
   var text = ""
   text.add(@opening())
-  @add_line(edit text, @header, @quoted[0])
+  add_line(edit text, @header, @separator)
   for at, row in order {
-    invariant text == @first_line() + @lines(order[..at])
+    invariant text == @opening() + lines_of(@saved_rows(order[..at]), @separator)
 
-    @add_line(edit text, @rows[row], @quoted[row + 1])
+    add_line(edit text, @rows[row], @separator)
   }
 
   if not @is_plain { @check_reads_back(text, order) }
   text
 }
 
-fn Sheet.add_line(self, edit text: Text, cells: [Text], quoted: [Bool]) {
-  claim text == old text + @line(cells, quoted)
-
-  if @is_plain {
-    text.add(cells.join("\t"))
-  } else {
-    quoting.add_row(edit text, cells, quoted, @separator)
-  }
-
+fn add_line(edit text: Text, row: Row, separator: csv.Separator) {
+  row.add_to(edit text, separator)
   text.add("\n")
 }
 
 // The csv library only proves this of the rows that it writes itself. They're read one at a time,
 // since a second copy of a wide table would take much memory.
 fn Sheet.check_reads_back(self, text: Str, order: [Int]) {
-  claim csv.has_same_cells([@header] + @rows_in(order), cells_in(text, @separator))
+  proved require every row in order { 0 <= row < @rows.size }
+  claim csv.has_same_cells(cells_of(@saved_rows(order)), cells_in(text, @separator))
 
-  spec expected = [@header] + @rows_in(order)
+  spec expected = cells_of(@saved_rows(order))
   spec whole = cells_in(text, @separator)
   var reader = csv.reader(text, @separator)
   for at in 0..order.size + 1 {
     invariant at <= whole.size and csv.has_same_cells(expected[..at], whole[..at])
     invariant whole[at..] == csv.table_of(reader.remaining(), @separator)
 
-    cells = if at == 0 { @header } else { @rows[order[at - 1]] }
-    if not has_next_row(edit reader) or reader.row != cells { panic("a saved row reads back") }
+    row = if at == 0 { @header } else { @rows[order[at - 1]] }
+    if not has_next_row(edit reader) or reader.row != row.cells { panic("a saved row reads back") }
   }
 
   if has_next_row(edit reader) { panic("a saved table has no other rows") }

@@ -78,7 +78,8 @@ test "with tabs, quotes that all follow CSV's rules are still quoting" {
   expect swapped("gene\tlevel\n{label}\t\"7\"\nx\t2\n") == "gene\tlevel\nx\t2\n{label}\t\"7\"\n"
 
   // This is the limit that README.md gives.
-  expect Sheet.parse("gene\tlevel\n\"open\t1\nB\"\t2\n").rows == [["open\t1\nB", "2"]]
+  expect Sheet.parse("gene\tlevel\n\"open\t1\nB\"\t2\n").rows.map(row => row.cells)
+    == [["open\t1\nB", "2"]]
 }
 
 test "a row of the wrong width in a plain table is reported with its line" {
@@ -283,7 +284,7 @@ test "a table is split at its own separator, whatever its names hold, or is ambi
   }
 
   sheet = Sheet.parse(text)
-  expect sheet.header == table[0] and sheet.rows == table[1..]
+  expect sheet.header.cells == table[0] and sheet.rows.map(row => row.cells) == table[1..]
 }
 
 test "a number with commas is refused whole, whatever the names hold" (seed: u32) {
@@ -391,8 +392,9 @@ test "a table with tabs and stray quotes has its own numbers, and keeps each lin
 
 // Whether this separator makes the first row as wide as the header, with a number after its label.
 fn reads_past_column_2(text: Str, separator: csv.Separator) -> Bool {
-  [header, row, ..] = RawTable.split(text, separator).rows else return false
-  row.size == header.size and row.size >= 2 and row[1].trim().to_float() is not none
+  raw = RawTable.split(text, separator)
+  cells = raw.rows.first()?.cells else return false
+  cells.size == raw.header.cells.size and cells.size >= 2 and cells[1].trim().to_float() is not none
 }
 
 test "among stray quotes, a bad value is named even if every row has one" (seed: u32) {

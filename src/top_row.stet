@@ -12,7 +12,7 @@ pub type LabelProblem =
 // Whether this row has the label, and no other does.
 pub spec fn is_only_row_labeled(sheet: Sheet, row: Int, label: [u8]) -> Bool {
   0 <= row < sheet.rows.size
-    and every at, cells in sheet.rows { (cells[0] == label) == (at == row) }
+    and every at, each in sheet.rows { (each.cells[0] == label) == (at == row) }
 }
 
 // The one row whose whole label is this.
@@ -22,14 +22,17 @@ pub fn find(sheet: Sheet, label: [u8]) -> Int {
     if is_only_row_labeled(sheet, row, label) { succeeds }
   }
 
-  row = sheet.rows.find_where(cells => cells[0] == label) else fail why_missing(sheet, label)
-  if sheet.rows[row + 1..].any(cells => cells[0] == label) { fail LabelProblem.repeated }
+  row = sheet.rows.find_where(each => each.cells[0] == label) else fail why_missing(sheet, label)
+  if sheet.rows[row + 1..].any(each => each.cells[0] == label) { fail LabelProblem.repeated }
   row
 }
 
 fn why_missing(sheet: Sheet, label: [u8]) -> LabelProblem {
   in_quotes = concat(["\"", label, "\""])
-  if sheet.is_plain and sheet.rows.any(cells => cells[0] == in_quotes) { return :only_in_quotes }
+  if sheet.is_plain and sheet.rows.any(each => each.cells[0] == in_quotes) {
+    return :only_in_quotes
+  }
+
   :missing
 }
 
