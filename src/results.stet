@@ -5,6 +5,7 @@ import system
 import ./comparison { Comparison }
 import ./drawing
 import ./ordering { Ordering }
+import ./writing { extension, is_saved_as, text_in_order }
 
 // Both scores, with what a methods section has to say about them.
 pub fn summary(comparison: Comparison, ordering: Ordering) -> Text {
@@ -53,8 +54,8 @@ pub fn save(folder: Path, comparison: Comparison, ordering: Ordering) {
       "tree.csv" => text == drawing.as_csv(ordering.tree)
       "scores.txt" => text == summary(comparison, ordering)
       "compared.csv" | "compared.tsv" =>
-        comparison.compared is some(table) and table.is_reordered_in(text, ordering.tree.order())
-      else => comparison.input.is_reordered_in(text, ordering.tree.order())
+        comparison.compared is some(table) and is_saved_as(table, text, ordering.tree.order())
+      else => is_saved_as(comparison.input, text, ordering.tree.order())
     }
   }
 
@@ -74,9 +75,9 @@ pub fn save(folder: Path, comparison: Comparison, ordering: Ordering) {
   input = comparison.input
   order = ordering.tree.order()
   file_trees.save_tree_with(folder, folder_options(), (edit writer) => {
-    add_text(edit writer, "table.{input.extension()}", input.text_in_order(order))
+    add_text(edit writer, "table.{extension(input)}", text_in_order(input, order))
     if comparison.compared is some(table) {
-      add_text(edit writer, "compared.{table.extension()}", table.text_in_order(order))
+      add_text(edit writer, "compared.{extension(table)}", text_in_order(table, order))
     }
 
     add_text(edit writer, "tree.csv", drawing.as_csv(ordering.tree))

@@ -7,9 +7,7 @@ import ./measurements {
 }
 import ./method { Method }
 import ./mistakes { Mistake }
-import ./raw_table {
-  RawTable, are_lines_of, are_rows_of, byte_order_mark, cells_in, has_no_lone_cr,
-}
+import ./raw_table { RawTable, are_lines_of, are_rows_of, byte_order_mark, has_no_lone_cr }
 import ./row { Row, cells_of }
 import ./separators { has_reading_without_tabs }
 
@@ -175,87 +173,4 @@ fn row_with_values(row: Row, values: [F64]) -> Row {
   var cells: List<Text> = [row.cells[0]]
   for value in values { cells.push(exact_text(value)) }
   Row { quoted: List.filled_by(cells.size, column => column == 0 and row.quoted[0]), cells }
-}
-
-// What comes before the header. A header that itself begins with a byte-order mark came after a
-// blank line, without which a reader would take that mark for the file's.
-fn Sheet.opening(self) -> Str {
-  claim (result == byte_order_mark) == @has_byte_order_mark
-  claim @has_byte_order_mark
-    or result == ""
-    or result == "\n" and not @is_plain and @header.cells[0].starts_with(byte_order_mark)
-
-  if @has_byte_order_mark { return byte_order_mark }
-  if @is_plain or @header.quoted[0] { return "" }
-  if @header.cells[0].starts_with(byte_order_mark) { "\n" } else { "" }
-}
-
-spec fn lines_of(rows: [Row], separator: u8) -> [u8] {
-  rows.flat_map(row => row.spelling(separator) + "\n")
-}
-
-// The header, and then the rows in this order.
-spec fn Sheet.saved_rows(self, order: [Int]) -> [Row] {
-  require every row in order { 0 <= row < @rows.size }
-
-  [@header] + order.map(row => @rows[row])
-}
-
-// Whether this text is the header's line and then these rows' lines. Unless the table is plain, a
-// CSV reader also has to find just their cells in it.
-pub spec fn Sheet.is_reordered_in(self, text: [u8], order: [Int]) -> Bool {
-  (every row in order { 0 <= row < @rows.size })
-    and text == @opening() + lines_of(@saved_rows(order), @separator)
-    and (@is_plain or csv.has_same_cells(cells_of(@saved_rows(order)), cells_in(text, @separator)))
-}
-
-pub fn Sheet.text_in_order(self, order: [Int]) -> Text {
-  // No caller can lose or repeat a row, and each row is written from the cells that were read.
-  proved require is_permutation(order, range_list(0, @values.size))
-  claim @is_reordered_in(result, order)
-
-  var text = ""
-  text.add(@opening())
-  add_line(edit text, @header, @separator)
-  for at, row in order {
-    invariant text == @opening() + lines_of(@saved_rows(order[..at]), @separator)
-
-    add_line(edit text, @rows[row], @separator)
-  }
-
-  if not @is_plain { @check_reads_back(text, order) }
-  text
-}
-
-fn add_line(edit text: Text, row: Row, separator: csv.Separator) {
-  row.add_to(edit text, separator)
-  text.add("\n")
-}
-
-// The csv library only proves this of the rows that it writes itself. They're read one at a time,
-// since a second copy of a wide table would take much memory.
-fn Sheet.check_reads_back(self, text: Str, order: [Int]) {
-  proved require every row in order { 0 <= row < @rows.size }
-  claim csv.has_same_cells(cells_of(@saved_rows(order)), cells_in(text, @separator))
-
-  spec expected = cells_of(@saved_rows(order))
-  spec whole = cells_in(text, @separator)
-  var reader = csv.reader(text, @separator)
-  for at in 0..order.size + 1 {
-    invariant at <= whole.size and csv.has_same_cells(expected[..at], whole[..at])
-    invariant whole[at..] == csv.table_of(reader.remaining(), @separator)
-
-    row = if at == 0 { @header } else { @rows[order[at - 1]] }
-    if not has_next_row(edit reader) or reader.row != row.cells { panic("a saved row reads back") }
-  }
-
-  if has_next_row(edit reader) { panic("a saved table has no other rows") }
-}
-
-fn has_next_row(edit reader: csv.Reader) -> Bool {
-  reader.next() catch _ { panic("a saved table is valid CSV") }
-}
-
-pub fn Sheet.extension(self) -> Str {
-  if @separator == '\t' { "tsv" } else { "csv" }
 }

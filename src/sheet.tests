@@ -1,10 +1,11 @@
 import random
 import tasks
+import ./writing { text_in_order }
 
 // The table as it's saved with its rows in the opposite order.
 fn swapped(text: Str) -> Text {
   sheet = Sheet.parse(text)
-  sheet.text_in_order(List.filled_by(sheet.values.size, row => row).reversed())
+  text_in_order(sheet, List.filled_by(sheet.values.size, row => row).reversed())
 }
 
 fn complaint(text: Str, method: Method = Method {}) -> Text {
@@ -339,7 +340,7 @@ test "with tabs, the cell above the labels may be left out, and stays out" (seed
   text = written_with_short_header(table, '\t')
   sheet = Sheet.parse(text)
   expect sheet.values == Sheet.parse(written(table, '\t')).values
-  expect sheet.text_in_order(List.filled_by(sheet.values.size, row => row)) == text
+  expect text_in_order(sheet, List.filled_by(sheet.values.size, row => row)) == text
 }
 
 test "with any other separator, a short header is refused" (seed: u32) {
@@ -386,7 +387,7 @@ test "a table with tabs and stray quotes has its own numbers, and keeps each lin
   expect sheet.values == ordinary.values
 
   table[1..].reverse()
-  expect sheet.text_in_order(List.filled_by(sheet.values.size, row => row).reversed())
+  expect text_in_order(sheet, List.filled_by(sheet.values.size, row => row).reversed())
     == mark + written_plainly(table, "\t")
 }
 
@@ -465,7 +466,7 @@ test "any label survives being written and read" (first: Text, second: Text) {
 fn halved(text: Str) -> Text {
   sheet = Sheet.parse(text)
   halves = sheet.with_values(sheet.values.map(row => row.map(value => value / 2.0)))
-  halves.text_in_order(List.filled_by(sheet.values.size, row => row).reversed())
+  text_in_order(halves, List.filled_by(sheet.values.size, row => row).reversed())
 }
 
 test halved {
@@ -496,7 +497,7 @@ test "any number that's put in a table reads back exactly" (bits: u64, fraction:
   if not (value.abs() <= 1e100) { return }
 
   sheet = Sheet.parse("gene,a,b\nx,1,2\n").with_values([[value, -value]])
-  expect Sheet.parse(sheet.text_in_order([0])).values[0].map(read => read.bits())
+  expect Sheet.parse(text_in_order(sheet, [0])).values[0].map(read => read.bits())
     == [value.bits(), (-value).bits()]
 }
 
