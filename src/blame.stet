@@ -6,7 +6,7 @@ import ./separators { is_number }
 
 // Splits the text at the separator that reads furthest into it.
 pub fn furthest_split(text: Str) -> RawTable {
-  claim identical(result, RawTable.split(text, result.separator))
+  claim result.is_split_of(text)
 
   var best = likeliest_split(text), furthest = where_numbers_stop(best)
   likeliest = best.separator

@@ -50,6 +50,13 @@ pub fn values_in(raw: RawTable, method: Method) -> List<List<F64>> {
       and every at, numbers in result { are_read_from(numbers, raw.rows[at].cells) }
   }
 
+  claim if succeeds {
+    every numbers in result {
+      (numbers.size >= 2 or not method.scale)
+        and (not method.log2 or every value in numbers { value >= 0.0 })
+    }
+  }
+
   width = raw.width()
   if width == 1 { fail Mistake.no_measurements }
   if method.scale and width == 2 { fail Mistake.too_narrow_to_scale }

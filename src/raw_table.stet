@@ -13,12 +13,21 @@ pub type RawTable {
   pub readonly error: csv.ParseError?,  // What stopped the reading after these rows.
 }
   claim @lines.size == @rows.size and (@header.cells.size > 0 or @rows.size == 0)
+  claim @is_plain or @header.cells.size == 0 or @header.is_valid_csv(@separator)
+  claim @is_plain or every row in @rows { row.is_valid_csv(@separator) }
 
 pub spec fn RawTable.header_and_rows(self) -> [Row] {
   if @header.cells.size == 0 { [] } else { [@header] + @rows }
 }
 
-pub spec fn RawTable.cells(self) -> [List<Text>] { cells_of(@header_and_rows()) }
+pub spec fn RawTable.cells(self) -> [List<Text>] {
+  claim (result.size > 0) == (@header.cells.size > 0)
+  claim if result.size > 0 {
+    result[0] == @header.cells and result[1..] == cells_of(@rows)
+  }
+
+  cells_of(@header_and_rows())
+}
 
 // The cells of a file, as the csv library defines them, with none of this program's code.
 pub spec fn cells_in(text: [u8], separator: u8) -> [List<List<u8>>] {
@@ -41,6 +50,8 @@ pub spec fn has_no_lone_cr(text: Str) -> Bool {
 // Whether these are all of the text's rows, in order, and nothing else. Each has to have the right
 // cells, and also to give back its own line, quotes and all.
 pub spec fn are_rows_of(rows: [Row], text: Str, separator: u8, is_plain: Bool) -> Bool {
+  opaque
+
   if is_plain {
     are_lines_of(cells_of(rows), text)
       and every at, row in rows { row.spelling(separator) == lines_in(text)[at] }
@@ -52,6 +63,11 @@ pub spec fn are_rows_of(rows: [Row], text: Str, separator: u8, is_plain: Bool) -
 
 pub spec fn RawTable.is_read_from(self, text: Str) -> Bool {
   are_rows_of(@header_and_rows(), text, @separator, @is_plain)
+}
+
+// Whether it's what `split` makes of the text, with its separator.
+pub spec fn RawTable.is_split_of(self, text: Str) -> Bool {
+  (RawTable.split(text, @separator) returns _) and identical(self, RawTable.split(text, @separator))
 }
 
 // A table with tabs is plain throughout if any of its quotes breaks CSV's rules.
@@ -105,6 +121,7 @@ fn split_as_csv(text: Str, separator: csv.Separator) -> RawTable {
     invariant csv.has_same_cells(cells_of(rows), whole[..rows.size])
     invariant whole[rows.size..] == csv.table_of(reader.remaining(), separator)
     invariant text_after(rows, body, separator) == rest.bytes
+    invariant every row in rows { row.is_valid_csv(separator) }
 
     has_row = reader.next() catch error {
       return RawTable.of(separator, is_plain: false, rows: rows, lines: lines, error: error)
@@ -139,7 +156,7 @@ fn split_plainly(text: Str) -> RawTable {
     }
 
     if line.is_empty() { continue }
-    rows.push(Row.unquoted(line.split('\t').map(cell => copy cell)))
+    rows.push(Row.divided_at_tabs(line))
     lines.push(at + 1)
   }
 
@@ -155,11 +172,19 @@ fn RawTable.of(
   error: csv.ParseError? = none,
 ) -> RawTable {
   proved require lines.size == rows.size and every row in rows { row.cells.size > 0 }
+  proved require is_plain or every row in rows { row.is_valid_csv(separator) }
   claim result.header_and_rows() == old rows
   claim result.separator == separator and result.is_plain == is_plain and result.error == error
 
   if rows.is_empty() {
-    return RawTable { separator, is_plain, header: Row.unquoted([]), rows, lines, error }
+    return RawTable {
+      separator,
+      is_plain,
+      header: Row { cells: [], quoted: [] },
+      rows,
+      lines,
+      error,
+    }
   }
 
   header = rows.remove(0)

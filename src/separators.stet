@@ -1,5 +1,7 @@
 // Works out what separates a table's cells. Names may hold any separator, as "liver, 0 h" and
 // "sp|P04637|P53_HUMAN" do, so counting them won't do. It's the numbers that show the real one.
+part proofs/separators
+
 import csv
 import ./raw_table { RawTable }
 import ./row { cells_of }
@@ -21,11 +23,14 @@ spec fn is_ordinary_table(table: [List<Text>]) -> Bool {
 
 // Splits the text at the first separator that suits it, or returns none if none does.
 pub fn split(text: Str) -> RawTable? {
-  claim if result is some(raw) { identical(raw, RawTable.split(text, raw.separator)) }
+  claim if result is some(raw) { raw.is_split_of(text) }
   claim if csv.rows(text, '\t') returns table and is_ordinary_table(table) {
     result?.separator == '\t'
   }
 
+  // Tabs are always tried. They win if every row ends in a number, even in R's form or a plain one,
+  // unless another separator overrules that form.
+  claim RawTable.split(text, '\t') returns _
   claim if RawTable.split(text, '\t') returns raw
       and raw.error is none
       and end_in_numbers(cells_of(raw.rows), raw.width())
@@ -33,13 +38,23 @@ pub fn split(text: Str) -> RawTable? {
     result?.separator == '\t'
   }
 
+  claim if has_reading_without_tabs(text) { result is some(raw) and raw.is_ordinary() }
+
   tabbed = RawTable.split(text, '\t')
+  prove if csv.rows(text, '\t') returns table and is_ordinary_table(table) {
+    end_in_numbers(cells_of(tabbed.rows), tabbed.header.cells.size)
+      and (every at, row in tabbed.rows { row.cells.size == cells_of(tabbed.rows)[at].size })
+      and tabbed.is_ordinary()
+  }
+
   if half_of_rows_end_in_number(tabbed)
       and (tabbed.is_ordinary() or not has_reading_without_tabs(text)) {
     return tabbed
   }
 
   for separator in in_order[1..] {
+    proof separator_is_in(text, separator)
+    if not text.has(separator) { continue }  // This saves splitting the text to find one column.
     raw = RawTable.split(text, separator)
     if half_of_rows_end_in_number(raw) { return raw }
   }
@@ -62,6 +77,10 @@ fn half_of_rows_end_in_number(raw: RawTable) -> Bool {
 // Whether another separator than the tab makes every row as wide as the header and end in a number.
 // That's what it takes to overrule R's header or a plain table, whose tabs are then only padding.
 pub fn has_reading_without_tabs(text: Str) -> Bool {
+  claim result == any separator in in_order {
+    separator != '\t' and every_row_ends_in_number(text, separator)
+  }
+
   for separator in in_order[1..] {
     if every_row_ends_in_number(text, separator) { return true }
   }

@@ -8,7 +8,7 @@ import ./measurements {
 import ./method { Method }
 import ./mistakes { Mistake }
 import ./raw_table { RawTable, are_lines_of, are_rows_of, byte_order_mark, has_no_lone_cr }
-import ./row { Row, cells_of }
+import ./row { Row, cells_of, check_needs_no_quotes }
 import ./separators { has_reading_without_tabs }
 
 pub type Sheet {
@@ -30,6 +30,10 @@ pub type Sheet {
     row.cells.size == @header.cells.size
       or @separator == '\t' and row.cells.size == @header.cells.size + 1
   }
+
+  // This is what lets the rows be saved in any order, and still be read back.
+  claim @is_plain
+    or @header.is_valid_csv(@separator) and every row in @rows { row.is_valid_csv(@separator) }
 
 spec fn Sheet.header_and_rows(self) -> [Row] { [@header] + @rows }
 
@@ -111,7 +115,20 @@ pub fn Sheet.parse(text: Str, method: Method = Method {}) -> Sheet {
 
   prove if is_good and not has_reading_without_tabs(text) { raw.separator == '\t' }
 
+  prove if csv.rows(text, raw.separator) returns table and is_heat_map(table, method) {
+    raw.error is none
+      and raw.cells() == table
+      and raw.is_ordinary()
+      and are_good_rows(cells_of(raw.rows), raw.width(), method)
+  }
+
+  prove if has_reading_without_tabs(text) { raw.is_ordinary() }
   values = values_in(raw, method)
+  prove every at, row in raw.rows {
+    row.cells == cells_of(raw.rows)[at] and row.cells.size == raw.width()
+  }
+
+  prove raw.is_read_from(text) and raw.header_and_rows() == [raw.header] + raw.rows
   (separator, is_plain) = (raw.separator, raw.is_plain)
   (header, rows) = raw.into_header_and_rows()
   if ambiguity.rival(header, rows, separator) is some(other) {
@@ -122,7 +139,12 @@ pub fn Sheet.parse(text: Str, method: Method = Method {}) -> Sheet {
   Sheet { separator, is_plain, has_byte_order_mark, header, rows, values }
 }
 
-fn split(text: Str) -> RawTable { separators.split(text) else blame.furthest_split(text) }
+// The text as split at the separator that suits it, or else at the one whose mistake is reported.
+fn split(text: Str) -> RawTable {
+  claim result.is_split_of(text)
+
+  separators.split(text) else blame.furthest_split(text)
+}
 
 // The first mistake in the table if it's split at this other separator.
 fn mistake_with(rival: csv.Separator, text: Str, method: Method) -> Mistake {
@@ -161,16 +183,22 @@ pub fn Sheet.with_values(self, take values: List<List<F64>>) -> Sheet {
     is_plain: @is_plain,
     has_byte_order_mark: @has_byte_order_mark,
     header: @header,
-    rows: List.filled_by(@rows.size, at => row_with_values(@rows[at], values[at])),
+    rows: List.filled_by(@rows.size, at => row_with_values(@rows[at], values[at], @separator)),
     values,
   }
 }
 
-fn row_with_values(row: Row, values: [F64]) -> Row {
+fn row_with_values(row: Row, values: [F64], separator: csv.Separator) -> Row {
   proved require row.cells.size == values.size + 1
   claim are_read_from(values, result.cells) and has_label_of(result, row)
+  claim if row.is_valid_csv(separator) and values.size > 0 { result.is_valid_csv(separator) }
 
   var cells: List<Text> = [row.cells[0]]
-  for value in values { cells.push(exact_text(value)) }
+  for value in values {
+    text = exact_text(value)
+    check_needs_no_quotes(text, separator)
+    cells.push(text)
+  }
+
   Row { quoted: List.filled_by(cells.size, column => column == 0 and row.quoted[0]), cells }
 }

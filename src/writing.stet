@@ -1,8 +1,11 @@
 // The text of a table's file, with its rows in a new order.
+part proofs/writing
+
 import csv
 import ./raw_table { byte_order_mark, cells_in }
-import ./row { Row, cells_of }
+import ./row { Row, cells_of, line_reads_back, mark_comes_from_first_cell, reads_in_turn }
 import ./sheet { Sheet }
+import ./strict_csv { Reading }
 
 // What comes before the header. A header that itself begins with a byte-order mark came after a
 // blank line, without which a reader would take that mark for the file's.
@@ -29,18 +32,24 @@ spec fn saved_rows(sheet: Sheet, order: [Int]) -> [Row] {
 }
 
 // Whether this text is the header's line and then these rows' lines. Unless the table is plain, a
-// CSV reader also has to find just their cells in it.
+// strict CSV reader also has to accept it, and find just their cells in it.
 pub spec fn is_saved_as(sheet: Sheet, text: [u8], order: [Int]) -> Bool {
-  (every row in order { 0 <= row < sheet.rows.size })
-    and text == opening(sheet) + lines_of(saved_rows(sheet, order), sheet.separator)
+  if not every row in order { 0 <= row < sheet.rows.size } { return false }
+  rows = saved_rows(sheet, order)
+  text == opening(sheet) + lines_of(rows, sheet.separator)
     and (sheet.is_plain
-      or csv.has_same_cells(cells_of(saved_rows(sheet, order)), cells_in(text, sheet.separator)))
+      or strict_csv.table_in(text, sheet.separator) is some(found)
+        and csv.has_same_cells(cells_of(rows), found))
 }
 
 pub fn text_in_order(sheet: Sheet, order: [Int]) -> Text {
   // No caller can lose or repeat a row, and each row is written from the cells that were read.
   proved require is_permutation(order, range_list(0, sheet.values.size))
-  claim is_saved_as(sheet, result, order)
+  claim is_saved_as(sheet, result, order) by { text_reads_back(sheet, order) }
+
+  // The csv library's reader finds the same cells.
+  tested claim sheet.is_plain
+    or csv.has_same_cells(cells_of(saved_rows(sheet, order)), cells_in(result, sheet.separator))
 
   var text = ""
   text.add(opening(sheet))
@@ -51,37 +60,12 @@ pub fn text_in_order(sheet: Sheet, order: [Int]) -> Text {
     add_line(edit text, sheet.rows[row], sheet.separator)
   }
 
-  if not sheet.is_plain { check_reads_back(sheet, text, order) }
   text
 }
 
 fn add_line(edit text: Text, row: Row, separator: csv.Separator) {
   row.add_to(edit text, separator)
   text.add("\n")
-}
-
-// The csv library only proves this of the rows that it writes itself. They're read one at a time,
-// since a second copy of a wide table would take much memory.
-fn check_reads_back(sheet: Sheet, text: Str, order: [Int]) {
-  proved require every row in order { 0 <= row < sheet.rows.size }
-  claim csv.has_same_cells(cells_of(saved_rows(sheet, order)), cells_in(text, sheet.separator))
-
-  spec expected = cells_of(saved_rows(sheet, order))
-  spec whole = cells_in(text, sheet.separator)
-  var reader = csv.reader(text, sheet.separator)
-  for at in 0..order.size + 1 {
-    invariant at <= whole.size and csv.has_same_cells(expected[..at], whole[..at])
-    invariant whole[at..] == csv.table_of(reader.remaining(), sheet.separator)
-
-    row = if at == 0 { sheet.header } else { sheet.rows[order[at - 1]] }
-    if not has_next_row(edit reader) or reader.row != row.cells { panic("a saved row reads back") }
-  }
-
-  if has_next_row(edit reader) { panic("a saved table has no other rows") }
-}
-
-fn has_next_row(edit reader: csv.Reader) -> Bool {
-  reader.next() catch _ { panic("a saved table is valid CSV") }
 }
 
 pub fn extension(sheet: Sheet) -> Str {
