@@ -1,17 +1,9 @@
-import random
 import tasks
+import ./sample_tables {
+  as_csv, complaint, joined, marked_table, partly_quoted_table, saved_in_reverse, swapped,
+  table_with_stray_quotes,
+}
 import ./writing { text_in_order }
-
-// The table as it's saved with its rows in the opposite order.
-fn swapped(text: Str) -> Text {
-  sheet = Sheet.parse(text)
-  text_in_order(sheet, List.filled_by(sheet.values.size, row => row).reversed())
-}
-
-fn complaint(text: Str, method: Method = Method {}) -> Text {
-  _ = Sheet.parse(text, method) catch mistake { return mistake.text() }
-  "accepted"
-}
 
 test "the measurements are read as numbers" {
   expect Sheet.parse("gene,a,b\nx,1.50, -2e3\n7,+0,1e100\n").values
@@ -236,33 +228,6 @@ test "a decimal comma isn't taken for the separator" {
     == "line 2, column 2: expected a number, but found \"1,9\""
 }
 
-// A header and some rows, whose names are words with `mark` between them.
-fn marked_table(mark: Str, numbers: [Text], seed: u32) -> List<List<Text>> {
-  var rng = random.new(seed)
-  width = 1 + rng.below(3)
-  var table: List<List<Text>> = [List.filled_by(1 + width, _ => marked_name(mark, edit rng))]
-  for _ in 0..=rng.below(4) {
-    var row: List<Text> = [marked_name(mark, edit rng)]
-    for _ in 0..width { row.push(numbers[rng.below(numbers.size)]) }
-    table.push(row)
-  }
-
-  table
-}
-
-fn marked_name(mark: Str, edit rng: random.Rng) -> Text {
-  "p{rng.below(99)}" + "{mark}q".repeat(rng.below(3))
-}
-
-fn written(table: [List<Text>], separator: csv.Separator) -> Text {
-  var text = ""
-  for row in table {
-    csv.add_exact_row(edit text, row, separator, line_ending: :lf)
-  }
-
-  text
-}
-
 table name_of(separator: u8) -> Str {
   '\t' => "tabs"
   ';'  => "semicolons"
@@ -274,7 +239,7 @@ test "a table is split at its own separator, whatever its names hold, or is ambi
   mark = each(",", ";", "|", "\t")
   separator: csv.Separator = each(',', ';', '|', '\t')
   table = marked_table(mark, ["0", "250", "-1.5", "2e-3"], seed)
-  text = written(table, separator)
+  text = as_csv(table, separator)
 
   // A name is only quoted if the mark is the separator.
   names = [table[0].join("")] + table[1..].map(row => row[0])
@@ -291,7 +256,7 @@ test "a table is split at its own separator, whatever its names hold, or is ambi
 test "a number with commas is refused whole, whatever the names hold" (seed: u32) {
   numbers: List<Text> = ["1,5", "-0,25", "1,5e-3", "1.234,5", "1,234.5", "1,234,567"]
   table = marked_table(each(",", ";", "|", "\t"), numbers, seed)
-  expect complaint(written(table, each(';', '|', '\t')))
+  expect complaint(as_csv(table, each(';', '|', '\t')))
     == "line 2, column 2: expected a number, but found \"{table[1][1]}\""
 }
 
@@ -304,16 +269,16 @@ test "after good rows the first bad one is blamed, whatever the names hold" (see
   table = marked_table(mark, ["0.5", "-1.5", "2.25e-3"], seed)
   width = table[0].size
   bad_row = each(
-    written([List.filled(width, "NA")], separator),
-    written([List.filled(width + 2, "NA")], separator),
+    as_csv([List.filled(width, "NA")], separator),
+    as_csv([List.filled(width + 2, "NA")], separator),
     "\"kinase, put\n",
     "subunit B\"\n",
   )
 
   // They outnumber the good rows, so that no separator suits the table.
-  text = written(table, separator)
+  text = as_csv(table, separator)
     + bad_row
-    + written([List.filled(width, "NA")], separator).repeat(table.size)
+    + as_csv([List.filled(width, "NA")], separator).repeat(table.size)
   line = "line {table.size + 1}"
   expect complaint(text).starts_with("{line}:") or complaint(text).starts_with("{line},")
 }
@@ -326,69 +291,45 @@ test "a bad last column is named, whatever separator and number it ends in" (see
   for at, edit row in table[1..] { row.push("{row[0]}{mark}{at}") }
 
   last = table[1][table[1].size - 1]
-  expect complaint(written(table, separator))
+  expect complaint(as_csv(table, separator))
     .contains("line 2, column {table[1].size}: expected a number, but found \"{last}\"")
 }
 
-fn written_with_short_header(take table: List<List<Text>>, separator: csv.Separator) -> Text {
+fn with_short_header(take table: List<List<Text>>, separator: csv.Separator) -> Text {
   table[0].remove(0)
-  written(table, separator)
+  as_csv(table, separator)
 }
 
 test "with tabs, the cell above the labels may be left out, and stays out" (seed: u32) {
   table = marked_table(each(",", ";", "|", "\t", "\"", "\n"), ["0", "250", "-1.5", "2e-3"], seed)
-  text = written_with_short_header(table, '\t')
+  text = with_short_header(table, '\t')
   sheet = Sheet.parse(text)
-  expect sheet.values == Sheet.parse(written(table, '\t')).values
+  expect sheet.values == Sheet.parse(as_csv(table, '\t')).values
   expect text_in_order(sheet, List.filled_by(sheet.values.size, row => row)) == text
 }
 
 test "with any other separator, a short header is refused" (seed: u32) {
   table = marked_table(" ", ["0", "250", "-1.5", "2e-3"], seed)
-  expect Sheet.parse(written_with_short_header(table, each(',', ';', '|'))) fails _
+  expect Sheet.parse(with_short_header(table, each(',', ';', '|'))) fails _
 }
 
 test "under a short header, a bad value is named even if every row has one" (seed: u32) {
   table = marked_table(each(",", ";", "|", "\t"), ["NA", "", "high"], seed)
-  expect complaint(written_with_short_header(table, '\t'))
+  expect complaint(with_short_header(table, '\t'))
     == "line 2, column 2: expected a number, but found \"{table[1][1]}\""
 }
 
-// Whatever comes before it, this name breaks CSV's rules.
-const stray_quotes = `5" to 3" end`
-
-// A table whose names have quotes anywhere. One of its labels is `stray_quotes`.
-fn table_with_quotes(numbers: [Text], seed: u32) -> List<List<Text>> {
-  pieces = [`"`, `"`, `"`, `\`, ",", ";", "|", " ", "α", "7"]
-  var rng = random.new(seed), table = marked_table("", numbers, seed)
-  for at, edit row in table {
-    for column, edit cell in row {
-      if at == 0 or column == 0 {
-        cell = List.filled_by(1 + rng.below(4), _ => pieces[rng.below(pieces.size)]).join("")
-      }
-    }
-  }
-
-  table[1 + rng.below(table.size - 1)][0] = stray_quotes
-  table
-}
-
-fn written_plainly(table: [List<Text>], separator: Str, ending: Str = "\n") -> Text {
-  table.map(row => row.join(separator) + ending).join("")
-}
-
 test "a table with tabs and stray quotes has its own numbers, and keeps each line" (seed: u32) {
-  var table = table_with_quotes(["0", "250", "-1.50", " 2e-3"], seed)
-  ordinary = Sheet.parse(written(table, '\t'))
+  var table = table_with_stray_quotes(["0", "250", "-1.50", " 2e-3"], seed)
+  ordinary = Sheet.parse(as_csv(table, '\t'))
   if each(false, true) { table[0].remove(0) }
   mark = each("", "\u{feff}")
 
-  sheet = Sheet.parse(mark + written_plainly(table, "\t", each("\n", "\r\n", "\n\r\n")))
+  sheet = Sheet.parse(mark + joined(table, "\t", each("\n", "\r\n", "\n\r\n")))
   expect sheet.values == ordinary.values
 
   table[1..].reverse()
-  expect text_in_order(sheet, List.filled_by(sheet.values.size, row => row).reversed())
-    == mark + written_plainly(table, "\t")
+  expect saved_in_reverse(sheet) == mark + joined(table, "\t")
 }
 
 // Whether this separator makes the first row as wide as the header, with a number after its label.
@@ -399,9 +340,9 @@ fn reads_past_column_2(text: Str, separator: csv.Separator) -> Bool {
 }
 
 test "among stray quotes, a bad value is named even if every row has one" (seed: u32) {
-  var table = table_with_quotes([`"1"`, `"2`, "NA", "1,5"], seed)
+  var table = table_with_stray_quotes([`"1"`, `"2`, "NA", "1,5"], seed)
   if each(false, true) { table[0].remove(0) }
-  text = written_plainly(table, "\t", "\n\n")
+  text = joined(table, "\t", "\n\n")
   message = complaint(text)
   expect message != "accepted"
   if ",;|".bytes.any(mark => reads_past_column_2(text, mark)) { return }
@@ -409,43 +350,18 @@ test "among stray quotes, a bad value is named even if every row has one" (seed:
 }
 
 test "with any other separator, stray quotes are refused" (seed: u32) {
-  table = table_with_quotes(["0", "250", "-1.5"], seed)
-  expect Sheet.parse(written_plainly(table, each(",", ";", "|"))) fails _
-}
-
-// A cell as it stands in a file: in quotes if it needs them, and otherwise by chance.
-fn maybe_quoted(cell: Str, separator: Str, edit rng: random.Rng) -> Text {
-  needs_quotes = [separator, "\"", "\r", "\n"].any(piece => cell.contains(piece))
-  if needs_quotes or rng.below(2) == 0 { `"` + cell.replace(`"`, `""`) + `"` } else { cell }
-}
-
-// A table as it stands in a file. Its last label is always quoted, which settles the separator.
-fn partly_quoted_table(separator: Str, seed: u32) -> List<List<Text>> {
-  pieces = [`"`, ",", ";", "|", "\t", "\n", "\r\n", "\r", "\u{feff}", `\.`, " ", "α", "7"]
-  var rng = random.new(seed), table = marked_table("", ["0", "250", "-1.50", " 2e-3"], seed)
-  for at, edit row in table {
-    for column, edit cell in row {
-      if at == 0 or column == 0 {
-        cell = List.filled_by(rng.below(4), _ => pieces[rng.below(pieces.size)]).join("")
-      }
-
-      cell = maybe_quoted(cell, separator, edit rng)
-    }
-  }
-
-  edit label = table[table.size - 1][0]
-  if not label.starts_with(`"`) { label = `"` + label + `"` }
-  table
+  table = table_with_stray_quotes(["0", "250", "-1.5"], seed)
+  expect Sheet.parse(joined(table, each(",", ";", "|"))) fails _
 }
 
 test "each cell is saved just as it was written, and the saved table is read alike" (seed: u32) {
   separator = each(",", ";", "|", "\t")
   var table = partly_quoted_table(separator, seed)
   mark = if table[0][0].starts_with("\u{feff}") { "\u{feff}" } else { each("", "\u{feff}") }
-  text = mark + written_plainly(table, separator, each("\n", "\r\n", "\n\r\n"))
+  text = mark + joined(table, separator, each("\n", "\r\n", "\n\r\n"))
 
   table[1..].reverse()
-  expect swapped(text) == mark + written_plainly(table, separator)
+  expect swapped(text) == mark + joined(table, separator)
   expect Sheet.parse(swapped(text)).values == Sheet.parse(text).values.reversed()
 }
 
@@ -465,8 +381,7 @@ test "any label survives being written and read" (first: Text, second: Text) {
 // The table as it's saved with each of its numbers halved, and its rows in the opposite order.
 fn halved(text: Str) -> Text {
   sheet = Sheet.parse(text)
-  halves = sheet.with_values(sheet.values.map(row => row.map(value => value / 2.0)))
-  text_in_order(halves, List.filled_by(sheet.values.size, row => row).reversed())
+  saved_in_reverse(sheet.with_values(sheet.values.map(row => row.map(value => value / 2.0))))
 }
 
 test halved {
@@ -479,7 +394,7 @@ test halved {
 test "with other numbers, the names keep their quotes and the numbers get none" (seed: u32) {
   separator = each(",", ";", "|", "\t")
   var table = partly_quoted_table(separator, seed)
-  text = "\u{feff}" + written_plainly(table, separator)
+  text = "\u{feff}" + joined(table, separator)
 
   for edit row in table[1..] {
     for edit cell in row[1..] {
@@ -489,7 +404,7 @@ test "with other numbers, the names keep their quotes and the numbers get none" 
   }
 
   table[1..].reverse()
-  expect halved(text) == "\u{feff}" + written_plainly(table, separator)
+  expect halved(text) == "\u{feff}" + joined(table, separator)
 }
 
 test "any number that's put in a table reads back exactly" (bits: u64, fraction: u32) {
