@@ -121,7 +121,6 @@ fn split_as_csv(text: Str, separator: csv.Separator) -> RawTable {
     invariant csv.has_same_cells(cells_of(rows), whole[..rows.size])
     invariant whole[rows.size..] == csv.table_of(reader.remaining(), separator)
     invariant text_after(rows, body, separator) == rest.bytes
-    invariant every row in rows { row.is_valid_csv(separator) }
 
     has_row = reader.next() catch error {
       return RawTable.of(separator, is_plain: false, rows: rows, lines: lines, error: error)

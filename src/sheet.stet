@@ -1,9 +1,11 @@
 // The biologist's table: a header, and then rows that each have a label and some measurements.
+part proofs/sheet
+
 import csv
 import ./ambiguity { is_ambiguous }
 import ./blame
 import ./measurements {
-  are_read_from, exact_text, are_good_rows, is_heat_map, is_r_heat_map, values_in,
+  are_good_rows, are_read_from, exact_text, is_heat_map, is_r_heat_map, values_in,
 }
 import ./method { Method }
 import ./mistakes { Mistake }
@@ -105,30 +107,11 @@ pub fn Sheet.parse(text: Str, method: Method = Method {}) -> Sheet {
   raw = split(text)
 
   // A good table with tabs has a number at the end of each row, which is what gets the tab chosen.
-  spec tabbed = RawTable.split(text, '\t')
-  spec is_good = tabbed.error is none
-    and (is_heat_map(tabbed.cells(), method) or is_r_heat_map(tabbed.cells(), method))
-  prove if is_good { are_good_rows(cells_of(tabbed.rows), tabbed.width(), method) }
-  prove if is_good {
-    separators.end_in_numbers(cells_of(tabbed.rows), tabbed.width())
-  }
+  proof good_table_has_good_rows(RawTable.split(text, '\t'), method)
+  proof good_table_has_good_rows(raw, method)
 
-  prove if is_good and not has_reading_without_tabs(text) { raw.separator == '\t' }
-
-  prove if csv.rows(text, raw.separator) returns table and is_heat_map(table, method) {
-    raw.error is none
-      and raw.cells() == table
-      and raw.is_ordinary()
-      and are_good_rows(cells_of(raw.rows), raw.width(), method)
-  }
-
-  prove if has_reading_without_tabs(text) { raw.is_ordinary() }
   values = values_in(raw, method)
-  prove every at, row in raw.rows {
-    row.cells == cells_of(raw.rows)[at] and row.cells.size == raw.width()
-  }
-
-  prove raw.is_read_from(text) and raw.header_and_rows() == [raw.header] + raw.rows
+  proof good_rows_make_sheet(raw, method)
   (separator, is_plain) = (raw.separator, raw.is_plain)
   (header, rows) = raw.into_header_and_rows()
   if ambiguity.rival(header, rows, separator) is some(other) {

@@ -40,7 +40,6 @@ proof fn doubled_quotes_read_back(start: Reading, text: [u8], separator: u8) {
 
   if text.find_bytes("\"") is some(at) {
     (before, rest) = (text[..at], text[at + 1..])
-    prove not before.has('"')
     text_without_quotes_reads_back(start, before, separator)
     reads_in_turn(start, before, "\"\"", separator)
     middle = Reading { ..start, cell: start.cell + before + "\"" }
@@ -48,9 +47,6 @@ proof fn doubled_quotes_read_back(start: Reading, text: [u8], separator: u8) {
     reads_in_turn(start, before + "\"\"", rest.replace("\"", "\"\""), separator)
     doubled_quotes_read_back(middle, rest, separator)
     prove text == before + "\"" + rest
-  } else {
-    prove not text.has('"')
-    text_without_quotes_reads_back(start, text, separator)
   }
 }
 
@@ -69,7 +65,6 @@ proof fn cell_reads_back(start: Reading, cell: [u8], is_quoted: Bool, separator:
     prove start.after("\"", separator) == opened
     reads_in_turn(start, "\"", inside, separator)
     doubled_quotes_read_back(opened, cell, separator)
-    reads_in_turn(start, "\"" + inside, "\"", separator)
   } else if cell.size > 0 {
     bare_text_reads_back(start, cell, separator)
   }
@@ -110,7 +105,6 @@ pub proof fn line_reads_back(rows: [List<List<u8>>], row: Row, separator: csv.Se
   claim end == Reading { rows: rows + [row.cells.map(cell => cell.bytes)] }
 
   cells_read_back(rows, row, row.cells.size, separator)
-  reads_in_turn(Reading { rows }, row.spelling(separator), "\n", separator)
   last = Reading { rows }.after(row.spelling(separator), separator)
   prove last.cells + [last.cell] == row.cells.map(cell => cell.bytes)
 }

@@ -11,7 +11,6 @@ proof fn lines_read_back(rows: [Row], separator: csv.Separator) {
   if rows.last() is some(last) {
     earlier = rows[..rows.size - 1]
     line = last.spelling(separator) + "\n"
-    prove lines_of(rows, separator) == lines_of(earlier, separator) + line
     lines_read_back(earlier, separator)
     reads_in_turn(Reading {}, lines_of(earlier, separator), line, separator)
     line_reads_back(Reading {}.after(lines_of(earlier, separator), separator).rows, last, separator)
@@ -28,15 +27,9 @@ proof fn text_reads_back(sheet: Sheet, order: [Int]) {
   if sheet.is_plain { return }
   lines_read_back(rows, sheet.separator)
   if opening(sheet) == "\n" {
-    prove csv.without_bom(opening(sheet) + lines, true) == "\n" + lines
     reads_in_turn(Reading {}, "\n", lines, sheet.separator)
-    prove Reading {}.after("\n", sheet.separator) == Reading {}
   } else if opening(sheet) == "" {
     rest = "\n" + lines_of(rows[1..], sheet.separator)
-    prove lines == sheet.header.spelling(sheet.separator) + rest
     mark_comes_from_first_cell(sheet.header, sheet.header.cells.size, sheet.separator, rest)
-    prove csv.without_bom(opening(sheet) + lines, true) == lines
-  } else {
-    prove csv.without_bom(opening(sheet) + lines, true) == lines
   }
 }
