@@ -24,7 +24,7 @@ test "a number that's too large or negative still speaks for its separator" {
 }
 
 test "a wrong separator is blamed if it suits the table, or reads further" {
-  // These are the limits that README.md gives.
+  // These are the limits that NOTES.md gives.
   expect complaint("symbol|id,a\nTP53|7157,1\nMYC|4609,NA\n").starts_with("line 2, column 2:")
   expect complaint("gene;level, mean\na;1,5\nb;NA\nc;NA\n")
     == "line 3: the row has 1 cell, but the header has 2"
