@@ -39,7 +39,7 @@ With 24 columns on four cores, 2,000 rows take 2 seconds, 10,000 take about a mi
 
 ## Your table
 
-The table is UTF-8 text. Its first line is the header, and every other line has a label and then numbers between -1e100 and 1e100. The cells may be separated by tabs, commas, semicolons or bars, and the program works out which. A missing value or any other mistake is refused with a message that says where it is, and nothing is saved.
+The table is UTF-8 text. Its first line is the header, and every other line has a label and then numbers between -1e100 and 1e100. The cells may be separated by tabs, commas, semicolons or bars, and the program works out which. A table with a missing value or a row of the wrong width is refused, with the number of the line.
 
 Tabs are the safest separator, and they allow two more forms of table:
 
